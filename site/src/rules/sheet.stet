@@ -1,0 +1,17 @@
+// The sheet of paper that everything is drawn on. A unit is about a tenth of a pixel, so that an
+// axle can sit at whole coordinates, and the rules about distance can be exact.
+import vectors { Vec2 }
+
+pub const width = 12000
+pub const height = 7200
+
+pub type Point = Vec2<F64>
+
+pub fn point(x: F64, y: F64) -> Point { Point { x, y } }
+
+// Angles are in radians, and grow clockwise, since y grows downward.
+pub fn polar(radius: F64, angle: F64) -> Point { point(radius * angle.cos(), radius * angle.sin()) }
+
+pub fn distance(from: Point, to: Point) -> F64 { (to - from).length() }
+
+pub fn bearing(from: Point, to: Point) -> F64 { (to.y - from.y).atan2(to.x - from.x) }
