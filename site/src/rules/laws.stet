@@ -1,0 +1,56 @@
+// The brief's rules in its own terms. Each is proved of every Machine, and none of this is built.
+import ./machine { Machine }
+import ./wheel { are_meshed }
+
+// `earlier` and `later` give how far each train has moved at two moments. In between, a gear makes
+// `ticks / (1000 × teeth)` turns, so equal and opposite ticks are turns in the inverse ratio of the
+// tooth counts, with no rounding.
+pub proof fn meshed_gears_turn_oppositely_at_the_ratio_of_their_teeth(
+  machine: Machine,
+  i: Size,
+  j: Size,
+  earlier: [i32],
+  later: [i32],
+) {
+  require i < machine.gears.size, j < machine.gears.size
+  require every gear in machine.gears { gear.train < earlier.size and gear.train < later.size }
+
+  spec a = machine.gears[i]
+  spec b = machine.gears[j]
+  spec a_moved = a.ticks(later[a.train]) - a.ticks(earlier[a.train])
+  spec b_moved = b.ticks(later[b.train]) - b.ticks(earlier[b.train])
+  claim if are_meshed(a.wheel, b.wheel) { a_moved == -b_moved }
+  claim a.ticks_per_turn() * b.wheel.teeth == b.ticks_per_turn() * a.wheel.teeth
+  claim (a_moved == 0) == (later[a.train] == earlier[a.train])
+}
+
+pub proof fn unmeshed_gears_never_overlap(machine: Machine, i: Size, j: Size) {
+  require i < machine.gears.size, j < machine.gears.size, i != j
+
+  spec a = machine.gears[i].wheel
+  spec b = machine.gears[j].wheel
+  spec reach = a.tip_radius() + b.tip_radius()
+  claim are_meshed(a, b) or (a.x - b.x) * (a.x - b.x) + (a.y - b.y) * (a.y - b.y) > reach * reach
+}
+
+// Each gear on the path meshes with the one before it.
+pub spec fn is_chain(machine: Machine, path: [Size]) -> Bool {
+  (every index in path { index < machine.gears.size }) and every step in 1..path.size {
+    are_meshed(machine.gears[path[step - 1]].wheel, machine.gears[path[step]].wheel)
+  }
+}
+
+// A chain that comes back to its first gear has passed an even number of gears.
+pub proof fn every_loop_is_even(machine: Machine, path: [Size]) {
+  require is_chain(machine, path), path.size > 0, path[0] == path[path.size - 1]
+  claim (path.size - 1) % 2 == 0
+
+  spins_alternate(machine, path, path.size - 1)
+}
+
+proof fn spins_alternate(machine: Machine, path: [Size], step: Size) {
+  require is_chain(machine, path), step < path.size
+  claim (machine.gears[path[step]].spin == machine.gears[path[0]].spin) == (step % 2 == 0)
+
+  if step > 0 { spins_alternate(machine, path, step - 1) }
+}
