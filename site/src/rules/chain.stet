@@ -1,0 +1,64 @@
+// Lays gears along a stroke, each meshed with the one before, for as long as they fit.
+import ./machine { Machine }
+import ./sheet { Point, bearing, distance, polar }
+import ./stroke { Stroke }
+import ./wheel { Teeth, Wheel, max_teeth, mesh_distance, min_teeth, radius_per_tooth }
+
+// A machine at one moment of packing. Its gear `tip` is the chain's latest, and sits by the
+// stroke's point `at`.
+pub data Link { machine: Machine, tip: Size, at: Size }
+
+pub fn Link.wheel(self) -> Wheel { @machine.gears[@tip].wheel }
+
+// Gears of one size would all turn alike, so successive ones give up this share of their room.
+const percent_smaller = [0, 30, 8, 22, 0, 35, 15]
+
+// The angles by which a gear may leave the line, to get out from between two old gears.
+const swings = [0.0, 0.2, -0.2, 0.4, -0.4, 0.7, -0.7]
+
+// Starts a chain on open paper.
+pub fn plant(machine: Machine, stroke: Stroke, at: Size) -> Link? {
+  for teeth in reverse min_teeth..=stroke.room[at] {
+    if link_at(machine, stroke.points[at], teeth, at) is some(link) { return link }
+  }
+
+  none
+}
+
+// Starts a chain from a gear that's already there.
+pub fn Link.sprout(self, stroke: Stroke) -> Link? {
+  for swing in swings {
+    if @next(stroke, swing: swing) is some(link) { return link }
+  }
+
+  none
+}
+
+// Adds the largest gear that suits the line ahead, and that the machine accepts.
+pub fn Link.next(self, stroke: Stroke, swing: F64 = 0.0) -> Link? {
+  axle = @wheel().center()
+  percent = 100 - percent_smaller[@machine.gears.size % percent_smaller.size]
+  for teeth in reverse min_teeth..=max_teeth {
+    at = @seat(stroke, teeth) else continue
+    if teeth > max(min_teeth, stroke.room[at] * percent / 100) { continue }
+    offset = polar(mesh_distance(@wheel().teeth, teeth), bearing(axle, stroke.points[at]) + swing)
+    if link_at(@machine, axle + offset, teeth, at) is some(link) { return link }
+  }
+
+  none
+}
+
+// Where on the line the next gear's axle would be. It may be a little past the end.
+fn Link.seat(self, stroke: Stroke, teeth: Teeth) -> Size? {
+  axle = @wheel().center()
+  needed = mesh_distance(@wheel().teeth, teeth)
+  if stroke.leaves_circle(@at, axle, needed) is some(at) { return at }
+  end = stroke.points.size - 1
+  overhang = needed - distance(axle, stroke.points[end])
+  if @at < end and overhang <= F64(min_teeth * radius_per_tooth) { end } else { none }
+}
+
+fn link_at(machine: Machine, center: Point, teeth: Teeth, at: Size) -> Link? {
+  grown = machine.plus_wheel(try Wheel.at(center, teeth)) catch _ { return none }
+  Link { machine: grown, tip: machine.gears.size, at }
+}

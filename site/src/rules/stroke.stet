@@ -1,0 +1,59 @@
+// A stroke is a line that the pen drew, measured for how large a gear suits each part of it.
+import ./sheet { Point, distance }
+import ./wheel { Teeth, max_teeth, min_teeth, radius_per_tooth }
+
+const spacing = 40.0
+
+// How far the line may bow under a gear, as a share of the gear's radius.
+const most_bow = 0.12
+
+// `points` are evenly spaced, and `room` has the most teeth that suit the curve at each.
+pub type Stroke { pub readonly points: List<Point>, pub readonly room: List<Teeth> }
+
+pub fn Stroke.new(trail: [Point]) -> Stroke {
+  points = evenly_spaced(smoothed(evenly_spaced(trail)))
+  room = List.filled_by(points.size, at => room_at(points, at))
+  Stroke { points, room }
+}
+
+fn evenly_spaced(trail: [Point]) -> List<Point> {
+  var last = trail.first() else return []
+  var points: List<Point> = [last]
+  for next in trail {
+    while distance(last, next) >= spacing {
+      last = last.mix(next, spacing / distance(last, next))
+      points.push(last)
+    }
+  }
+
+  points
+}
+
+// Averages out the tremor of a hand, which would otherwise count as tight curves.
+fn smoothed(points: [Point]) -> List<Point> {
+  List.filled_by(points.size, at => {
+    reach = min(3, min(at, points.size - 1 - at))
+    var total = sheet.point(0.0, 0.0)
+    for point in points[at - reach..at + reach + 1] { total += point }
+    total / F64(2 * reach + 1)
+  })
+}
+
+fn room_at(points: [Point], at: Int) -> Teeth {
+  var teeth: Teeth = min_teeth
+  while teeth < max_teeth and is_straight_enough(points, at, teeth + 1) { teeth += 1 }
+  teeth
+}
+
+fn is_straight_enough(points: [Point], at: Int, teeth: Teeth) -> Bool {
+  reach = (F64(teeth * radius_per_tooth) / spacing).round().to_int_clamped()
+  if points.size <= 2 * reach { return false }
+  middle = at.clamp(reach, points.size - 1 - reach)
+  bow = distance(points[middle], points[middle - reach].mix(points[middle + reach], 0.5))
+  bow <= most_bow * F64(reach) * spacing
+}
+
+// The first point, from `start` on, that's at least `radius` from `center`.
+pub fn Stroke.leaves_circle(self, start: Size, center: Point, radius: F64) -> Size? {
+  start + try @points[start..].find_where(point => distance(center, point) >= radius)
+}
