@@ -1,0 +1,58 @@
+// The sheet on the desk. It passes the pointer on to the tools, in the sheet's own coordinates.
+import ../rules/sheet { Point, height, width }
+import ../state/tools
+import ./gears
+
+// In a tall window the sheet gets a quarter turn, so that it can fill a phone's screen.
+var is_upright = false
+
+task follow_orientation {
+  loop {
+    @is_upright = Window.matches_media("(orientation: portrait)")
+    await Window.wait_for(["resize"])
+  }
+}
+
+// The pointer that began the gesture. A second finger is ignored until that's over.
+var pointer_id = 0
+
+fn locate(event: PointerEvent) -> Point {
+  (across, down) = (event.x / event.width, event.y / event.height)
+  if @is_upright {
+    return sheet.point(down * F64(width), (1.0 - across) * F64(height))
+  }
+
+  sheet.point(across * F64(width), down * F64(height))
+}
+
+fn press(event: PointerEvent) {
+  if event.button != 0 or tools.is_pressed { return }
+  @pointer_id = event.id
+  tools.press(locate(event))
+}
+
+fn move(event: PointerEvent) {
+  if not tools.is_pressed or event.id == @pointer_id { tools.move_to(locate(event)) }
+}
+
+pub view Board() {
+  <div class="desk">
+    <div class="paper" class.upright={@is_upright}>
+      <svg
+        id="sheet"
+        viewBox={if @is_upright { "0 0 {height} {width}" } else { "0 0 {width} {height}" }}
+        role="application"
+        aria-label="The sheet"
+        on.pointerdown={press(event)}
+        on.pointermove={move(event)}
+        on.pointerup={if event.id == @pointer_id { tools.release() }}
+        on.pointercancel={if event.id == @pointer_id { tools.cancel() }}
+      >
+        <g transform={if @is_upright { "translate({height} 0) rotate(90)" } else { "rotate(0)" }}>
+          <gears.Gears/>
+          if not tools.trail.is_empty() { <gears.Sketch/> }
+        </g>
+      </svg>
+    </div>
+  </div>
+}

@@ -1,0 +1,6 @@
+.frame { fill: none; stroke: #6b5538; stroke-width: 64; opacity: 0.5 }
+
+.gear { stroke-width: 11; fill-rule: evenodd }
+
+.sketch { fill: #ffffff66; fill-rule: evenodd; stroke: var(--pencil); stroke-width: 10 }
+.trail { fill: none; stroke: var(--ink); stroke-width: 30 }

@@ -1,0 +1,44 @@
+// Draws the machine, and the pencil sketch of the gears that a stroke is about to add.
+import ../art/shapes
+import ../rules/gear { Gear }
+import ../rules/packing
+import ../state/tools
+import ../state/workshop
+
+pub view Gears() {
+  <path class="frame" d={shapes.frame(workshop.machine)}/>
+  <g class="gears" stroke={shapes.ink}>
+    for gear in workshop.machine.gears key gear.wheel { <Cog gear={gear}/> }
+  </g>
+}
+
+view Cog(gear: Gear) {
+  <g
+    class="gear"
+    data-teeth={gear.wheel.teeth}
+    transform="translate({gear.wheel.x} {gear.wheel.y})"
+  >
+    <path
+      d={shapes.body(gear.wheel.teeth)}
+      fill={shapes.metal(gear.wheel)}
+      transform="rotate({gear.degrees(0).to_fixed(2)})"
+    />
+    <circle r={shapes.hub_radius(gear.wheel.teeth)} fill={shapes.steel}/>
+    <circle r="9" fill={shapes.ink}/>
+  </g>
+}
+
+pub view Sketch() {
+  live planned = packing.pack(workshop.machine, tools.trail).machine.gears
+
+  <g class="sketch">
+    for i, gear in @planned[workshop.machine.gears.size..] key i {
+      <SketchedCog x={gear.wheel.x} y={gear.wheel.y} teeth={gear.wheel.teeth}/>
+    }
+  </g>
+  <path class="trail" d={shapes.line(tools.trail)}/>
+}
+
+view SketchedCog(x: Int, y: Int, teeth: Int) {
+  <path d={shapes.body(teeth)} transform="translate({x} {y})"/>
+}
