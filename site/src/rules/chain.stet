@@ -26,26 +26,38 @@ pub fn plant(machine: Machine, stroke: Stroke, at: Size) -> Link? {
 }
 
 // Starts a chain from a gear that's already there.
-pub fn Link.sprout(self, stroke: Stroke) -> Link? {
+pub fn Link.sprout(self, stroke: Stroke, largest: Teeth = max_teeth) -> Link? {
   for swing in swings {
-    if @next(stroke, swing: swing) is some(link) { return link }
+    if @next(stroke, swing: swing, largest: largest) is some(link) { return link }
   }
 
   none
 }
 
 // Adds the largest gear that suits the line ahead, and that the machine accepts.
-pub fn Link.next(self, stroke: Stroke, swing: F64 = 0.0) -> Link? {
+pub fn Link.next(self, stroke: Stroke, swing: F64 = 0.0, largest: Teeth = max_teeth) -> Link? {
   axle = @wheel().center()
+  edge = stroke.leaves_circle(@at, axle, mesh_distance(@wheel().teeth, min_teeth))
   percent = 100 - percent_smaller[@machine.gears.size % percent_smaller.size]
-  for teeth in reverse min_teeth..=max_teeth {
+  for teeth in reverse min_teeth..=largest {
     at = @seat(stroke, teeth) else continue
-    if teeth > max(min_teeth, stroke.room[at] * percent / 100) { continue }
+    room = stroke.least_room(edge else at, at)
+    if teeth > max(min_teeth, room * percent / 100) { continue }
     offset = polar(mesh_distance(@wheel().teeth, teeth), bearing(axle, stroke.points[at]) + swing)
     if link_at(@machine, axle + offset, teeth, at) is some(link) { return link }
   }
 
   none
+}
+
+// The chain that follows from this link up to the point `until`, with no gear over `largest`.
+pub fn Link.relaid(self, stroke: Stroke, until: Size, largest: Teeth) -> List<Link> {
+  var links: List<Link> = [self]
+  while links[links.size - 1].sprout(stroke, largest: largest) is some(link) and link.at < until {
+    links.push(link)
+  }
+
+  links
 }
 
 // Where on the line the next gear's axle would be. It may be a little past the end.

@@ -106,6 +106,11 @@ pub fn Machine.neighbors(self, index: Size) -> List<Size> {
   found
 }
 
+// Whether two gears are the same, are meshed, or have a neighbor in common.
+pub fn Machine.are_close_kin(self, a: Size, b: Size) -> Bool {
+  a == b or @neighbors(a).any(next => next == b or are_meshed(@gears[next].wheel, @gears[b].wheel))
+}
+
 // The gears whose teeth come within `reach` of a point, with the nearest first.
 pub fn Machine.gears_near(self, point: Point, reach: F64) -> List<Size> {
   var found = List<Size>()

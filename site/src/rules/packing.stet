@@ -1,10 +1,11 @@
 // Fills a line with gears. It walks along the line, passes over the gears that are there already,
-// and grows a chain wherever it comes to open paper.
+// grows a chain wherever it comes to open paper, and joins that to whatever it runs into.
+import ./bridge
 import ./chain { Link }
 import ./machine { Machine }
-import ./sheet { Point }
+import ./sheet { Point, distance }
 import ./stroke { Stroke }
-import ./wheel { clearance, min_teeth, radius_per_tooth, tooth_reach }
+import ./wheel { Wheel, clearance, min_teeth, radius_per_tooth, tooth_reach }
 
 // Paper is open if no teeth are this near, since the smallest gear then fits.
 const elbow_room = F64(min_teeth * radius_per_tooth + tooth_reach + clearance)
@@ -12,13 +13,23 @@ const elbow_room = F64(min_teeth * radius_per_tooth + tooth_reach + clearance)
 // A line that starts or stops this near a gear was meant to touch it.
 const snap = 420.0
 
-pub data Packed { machine: Machine }
+// A chain that can't be joined stops at least this far short, so that it doesn't look meshed.
+const least_gap = 140.0
+
+// What came of a line running into a gear. A loop is `recounted` if it was closed with another
+// number of gears than would have fitted best.
+pub type Meeting = linked | closed | recounted | gap(Point)
+
+pub data Packed { machine: Machine, meetings: List<Meeting> = [] }
 
 type Packer {
   stroke: Stroke,
   machine: Machine,
   // How far along the stroke the walk has come.
   at: Size = 0,
+  // The latest chain, or just the old gear that the line last passed over.
+  links: List<Link> = [],
+  meetings: List<Meeting> = [],
 }
 
 pub fn pack(machine: Machine, trail: [Point]) -> Packed {
@@ -28,12 +39,80 @@ pub fn pack(machine: Machine, trail: [Point]) -> Packed {
     packer.at += 1
   }
 
-  Packed { machine: packer.machine }
+  meetings = packer.meetings.filter(meeting => not is_filled_gap(meeting, packer.machine))
+  Packed { machine: packer.machine, meetings }
+}
+
+// Other gears may be in the way of a join, or may have been put there since.
+fn is_filled_gap(meeting: Meeting, machine: Machine) -> Bool {
+  meeting is :gap(middle) and machine.gear_at(middle) is not none
 }
 
 fn Packer.step(edit self) {
-  if @machine.gears_near(@stroke.points[@at], elbow_room).is_empty() { @grow_chain() }
+  point = @stroke.points[@at]
+  if @has_loose_end() and @stranger_near(point) is some(gear) {
+    @meet(gear)
+  } else if @machine.gears_near(point, elbow_room).first() is some(gear) {
+    @pass_by(gear, point)
+  } else {
+    @grow_chain()
+  }
 }
+
+fn Packer.has_loose_end(self) -> Bool { @links.size > 1 }
+
+// Whether joining the chain to this gear would be a new connection.
+fn Packer.is_stranger(self, gear: Size) -> Bool {
+  @links.last() is some(last) and not @machine.are_close_kin(last.tip, gear)
+}
+
+fn Packer.stranger_near(self, point: Point) -> Size? {
+  @machine.gears_near(point, snap).first_where(gear => @is_stranger(gear))
+}
+
+fn Packer.pass_by(edit self, gear: Size, point: Point) {
+  if @is_stranger(gear) {
+    if @machine.gear_at(point) == gear { @meet(gear) }
+  } else if not @has_loose_end() {
+    @links = [Link { machine: @machine, tip: gear, at: @at }]
+  }
+}
+
+// Joins the chain to this gear or one of its neighbors, and goes on from there.
+fn Packer.meet(edit self, target: Size) {
+  nearest = copy @machine.gears[target]
+  @at = @stroke.approach(@at, nearest.wheel.center())
+  is_loop = nearest.train == @machine.gears[@links[@links.size - 1].tip].train
+  choices = [target] + @machine.neighbors(target)
+  if bridge.build(@links, choices, @stroke, @at) is some(built) {
+    @machine = built.machine
+    @meetings.push(
+      if not is_loop { :linked } else if built.is_recounted { :recounted } else { :closed }
+    )
+  } else {
+    @leave_gap(target)
+  }
+
+  @links = [Link { machine: @machine, tip: target, at: @at }]
+}
+
+fn Packer.leave_gap(edit self, target: Size) {
+  beyond = copy @machine.gears[target].wheel
+  while @has_loose_end() and gap_between(@links[@links.size - 1].wheel(), beyond) < least_gap {
+    _ = @links.pop()
+    @machine = @links[@links.size - 1].machine
+
+    // What's left of a tiny loop is just a bend.
+    if not @is_stranger(target) { return }
+  }
+
+  last = @links[@links.size - 1]
+  (from, to) = (last.wheel().center(), beyond.center())
+  to_middle = F64(last.wheel().tip_radius()) + gap_between(last.wheel(), beyond) / 2.0
+  @meetings.push(:gap(from.mix(to, to_middle / distance(from, to))))
+}
+
+fn gap_between(a: Wheel, b: Wheel) -> F64 { a.distance_to(b.center()) - F64(b.tip_radius()) }
 
 fn Packer.grow_chain(edit self) {
   var links = @first_links()
@@ -41,6 +120,7 @@ fn Packer.grow_chain(edit self) {
   while links[links.size - 1].next(@stroke) is some(link) { links.push(link) }
   @machine = links[links.size - 1].machine
   @at = links[links.size - 1].at
+  @links = links
 }
 
 // A chain starts from an old gear if there's one nearby, and that gear is then its first link.

@@ -1,3 +1,4 @@
+import random
 import ./doodles { circle, curve, lines }
 
 fn drawn(trails: [List<Point>]) -> Packed {
@@ -40,4 +41,103 @@ test "a dot is one gear, and a line off the sheet is none" {
 
 test "tracing a line again adds nothing" {
   expect drawn([across, across]).machine == drawn([across]).machine
+}
+
+fn is_ring(machine: Machine) -> Bool {
+  counts = List.filled_by(machine.gears.size, i => machine.neighbors(i).size)
+  train_count(machine) == 1 and counts.all(count => count == 2)
+}
+
+test "a circle of any size closes into a ring with an even number of gears" {
+  var meetings = List<Meeting>()
+  for radius in 500..=3000 by 100 {
+    packed = drawn([circle(6000.0, 3600.0, F64(radius))])
+    expect is_ring(packed.machine) and packed.machine.gears.size % 2 == 0
+    meetings.extend(packed.meetings)
+  }
+
+  expect meetings.size == 26 and meetings.has(:closed) and meetings.has(:recounted)
+}
+
+test "a line that crosses another meshes with it on both sides" {
+  x = each(0..12) * 170 + 4000
+  packed = drawn([across, lines([(x, 600), (x + each(0, 3000), 6500)])])
+
+  // There's no meeting if a gear of the chain happens to mesh just where it falls.
+  expect packed.meetings.all(meeting => meeting == :linked) and train_count(packed.machine) == 1
+  expect packed.machine.gears.any(gear => gear.wheel.y < 1000)
+  expect packed.machine.gears.any(gear => gear.wheel.y > 6000)
+}
+
+test "a line across the hole that an erased gear left mends it" {
+  ring = drawn([circle(6000.0, 3600.0, each(900.0, 2500.0))]).machine
+  hole = each(2..10)
+  patch = [ring.gears[hole - 1], ring.gears[hole + 1]].map(gear => gear.wheel.center())
+  expect is_ring(pack(ring.without(hole), patch).machine)
+}
+
+// A looping line, such as a hand might make.
+fn scribble(edit rng: random.Rng) -> List<Point> {
+  center = sheet.point(3500.0 + 5000.0 * rng.float(), 3000.0 + 1200.0 * rng.float())
+  (start, slow, fast) = (6.0 * rng.float(), 2.0 + 4.0 * rng.float(), 24.0 * rng.float() - 12.0)
+  curve(
+    along => center + sheet.polar(1800.0, start + slow * along) + sheet.polar(700.0, fast * along)
+  )
+}
+
+test "scribbles are covered with gears, and most of their crossings mesh" {
+  set_time_limit(120s)
+  var rng = random.new(1)
+  var meetings = List<Meeting>()
+  for _ in 0..30 {
+    var machine = Machine()
+    for _ in 0..4 {
+      trail = scribble(edit rng)
+      packed = pack(machine, trail)
+      machine = packed.machine
+      meetings.extend(packed.meetings)
+      expect trail.all(point => not machine.gears_near(point, 500.0).is_empty())
+    }
+  }
+
+  // Scribbles make many loops that are too cramped for any even number of gears.
+  expect meetings.size > 100
+  expect meetings.count(meeting => meeting is :gap(_)) * 3 < meetings.size
+}
+
+test "a loop that's too tight to close is left with a gap" {
+  var gaps = 0
+  for radius in 200..500 by 10 {
+    ring = drawn([circle(6000.0, 3600.0, F64(radius))])
+    [:gap(middle)] = ring.meetings else continue
+    expect not is_ring(ring.machine) and ring.machine.gears_near(middle, 20.0).is_empty()
+    wheels = ring.machine.gears.map(gear => gear.wheel)
+    expect gap_between(wheels[0], wheels[wheels.size - 1]) >= 140.0
+    gaps += 1
+  }
+
+  expect gaps > 0
+}
+
+test "every loop of a roomy grid closes" {
+  shift = each(0..8) * 70
+  rows = [1500, 3600, 5700].map(y => lines([(1000, y), (11000, y + shift)]))
+  columns = [2500, 6000, 9500].map(x => lines([(x + shift, 400), (x, 6800)]))
+  machine = drawn(rows + columns).machine
+  meshes = List.filled_by(machine.gears.size, i => machine.neighbors(i).size).sum() / 2
+
+  // Each mesh beyond those of a tree makes one loop.
+  expect train_count(machine) == 1 and meshes - (machine.gears.size - 1) == 4
+}
+
+test "any lines leave the old gears in place" (trails: [[(u8, u8); 3]; 3]) {
+  set_time_limit(120s)
+  var machine = Machine()
+  for trail in trails {
+    after =
+      pack(machine, lines(trail.map(((x, y)) => (Int(x) * 50 - 300, Int(y) * 30 - 200)))).machine
+    expect after.gears[..machine.gears.size].map(gear => gear.wheel)
+      == machine.gears.map(gear => gear.wheel)
+    machine = after
+  }
 }

@@ -57,3 +57,36 @@ fn is_straight_enough(points: [Point], at: Int, teeth: Teeth) -> Bool {
 pub fn Stroke.leaves_circle(self, start: Size, center: Point, radius: F64) -> Size? {
   start + try @points[start..].find_where(point => distance(center, point) >= radius)
 }
+
+pub fn Stroke.part(self, from: Size, to: Size) -> Stroke {
+  Stroke { points: @points[from..to + 1], room: @room[from..to + 1] }
+}
+
+pub fn Stroke.nearest(self, point: Point) -> Size {
+  var best: Size = 0, least = F64.infinity()
+  for at, own in @points {
+    (across, down) = (own.x - point.x, own.y - point.y)
+    squared = across * across + down * down
+    if squared < least {
+      best = at
+      least = squared
+    }
+  }
+
+  best
+}
+
+// Follows the line from `start` for as long as that gets nearer to a point.
+pub fn Stroke.approach(self, start: Size, point: Point) -> Size {
+  var at = start
+  while at + 1 < @points.size and distance(@points[at + 1], point) < distance(@points[at], point) {
+    at += 1
+  }
+
+  at
+}
+
+// The room at the tightest place between two points. Going by that, a gear can't skip a corner.
+pub fn Stroke.least_room(self, from: Size, to: Size) -> Teeth {
+  @room[from..to + 1].min() else panic("the points are out of order")
+}

@@ -1,0 +1,130 @@
+// Joins the end of a chain to a gear in its way. The last few gears are taken back, many other ways
+// to span the distance are ranked by how well they suit the line, and the machine is offered each.
+import ./chain { Link }
+import ./machine { Machine, Refusal }
+import ./sheet { bearing, distance, polar }
+import ./stroke { Stroke }
+import ./wheel { Teeth, Wheel, are_apart, max_teeth, mesh_distance, min_teeth }
+
+// How many of a chain's gears may be replaced.
+const most_taken_back = 2
+
+const fallback_sizes: List<Teeth> = [14, 10, 8]
+
+// How far from the line an axle may stray.
+const most_stray = 330.0
+
+// How far from any gear a bridge may leave a part of the line.
+const most_bare = 420.0
+
+const swings = [0.0, 0.12, -0.12, 0.25, -0.25, 0.45, -0.45, 0.7, -0.7]
+
+// `is_recounted` says that a better fit would have jammed, having an odd number of gears.
+pub data Bridge { machine: Machine, is_recounted: Bool }
+
+// A way to go on from the chain's link number `base`.
+data Plan { base: Size, wheels: List<Wheel>, cost: F64 }
+
+// The targets are by the stroke's point `until`.
+pub fn build(links: [Link], targets: [Size], stroke: Stroke, until: Size) -> Bridge? {
+  recent = links[max(0, links.size - 1 - most_taken_back)..]
+  stretch = stroke.part(recent[0].at, until)
+  if best_bridge(recent, targets, stretch) is some(bridge) { return bridge }
+
+  // With smaller gears, there are more ways for the count to come out even.
+  for largest in fallback_sizes {
+    finer = recent[0].relaid(stroke, until, largest)
+    if best_bridge(finer, targets, stretch) is some(bridge) { return bridge }
+  }
+
+  none
+}
+
+fn best_bridge(links: [Link], targets: [Size], stretch: Stroke) -> Bridge? {
+  var is_recounted = false
+  for plan in plans(links, targets, stretch).sorted_by(plan => plan.cost) {
+    machine = extended(links[plan.base].machine, plan.wheels) catch refusal {
+      if refusal == :odd_loop { is_recounted = true }
+      continue
+    }
+
+    is_shortcut = stretch.points.any(point => machine.gears_near(point, most_bare).is_empty())
+    if not is_shortcut { return Bridge { machine, is_recounted } }
+  }
+
+  none
+}
+
+fn extended(take machine: Machine, wheels: [Wheel]) -> Machine {
+  for wheel in wheels { machine = machine.plus_wheel(wheel) }
+  machine
+}
+
+fn plans(links: [Link], targets: [Size], stretch: Stroke) -> List<Plan> {
+  var found = List<Plan>()
+  var kept_cost = 0.0
+  for base, link in links {
+    kept_cost += misfit([link.wheel()], stretch) else 0.0
+    for target in targets {
+      if target >= link.machine.gears.size or link.machine.are_close_kin(link.tip, target) {
+        continue
+      }
+
+      for wheels in spans(link.wheel(), link.machine.gears[target].wheel) {
+        cost = misfit(wheels, stretch) else continue
+        found.push(Plan { base, wheels, cost: kept_cost + cost })
+      }
+    }
+  }
+
+  found
+}
+
+// Runs of one wheel or two that mesh with `from` at one end, and with `to` at the other.
+fn spans(from: Wheel, to: Wheel) -> List<List<Wheel>> {
+  var found = List<List<Wheel>>()
+  for only in idlers(from, to) { found.push([only]) }
+  for teeth in min_teeth..=max_teeth {
+    for swing in swings {
+      offset = polar(mesh_distance(from.teeth, teeth), bearing(from.center(), to.center()) + swing)
+      first = Wheel.at(from.center() + offset, teeth) else continue
+      for second in idlers(first, to) {
+        if are_apart(from, second) { found.push([first, second]) }
+      }
+    }
+  }
+
+  found
+}
+
+// The wheels that mesh with both of two others. Each axle is the third corner of a triangle whose
+// sides are all known.
+fn idlers(a: Wheel, b: Wheel) -> List<Wheel> {
+  if not are_apart(a, b) { return [] }
+  apart = distance(a.center(), b.center())
+  toward = (b.center() - a.center()) / apart
+  var found = List<Wheel>()
+  for teeth in min_teeth..=max_teeth {
+    (from_a, from_b) = (mesh_distance(a.teeth, teeth), mesh_distance(b.teeth, teeth))
+    if from_a + from_b < apart { continue }
+    along = (from_a * from_a - from_b * from_b + apart * apart) / (2.0 * apart)
+    aside = toward.perpendicular() * (from_a * from_a - along * along).sqrt()
+    foot = a.center() + toward * along
+    found.extend([foot + aside, foot - aside].filter_map(center => Wheel.at(center, teeth)))
+  }
+
+  found
+}
+
+// How badly some wheels suit the line, in place and in size, or none if one strays too far.
+fn misfit(wheels: [Wheel], stretch: Stroke) -> F64? {
+  var total = 0.0
+  for wheel in reverse wheels {
+    at = stretch.nearest(wheel.center())
+    stray = distance(stretch.points[at], wheel.center())
+    if stray > most_stray { return none }
+    total += (stray / 150.0).powi(2) + (F64(wheel.teeth) / F64(stretch.room[at])).ln().powi(2)
+  }
+
+  total
+}
