@@ -1,4 +1,5 @@
 import ./views/board { Board }
+import ./views/toolbox { Toolbox }
 
 view Page() {
   <main class="workshop dark">
@@ -6,5 +7,6 @@ view Page() {
       <h1>"The " <em>"Suspicious"</em> " Gear Pen"</h1>
     </header>
     <Board/>
+    <Toolbox/>
   </main>
 }

@@ -1,15 +1,15 @@
-import test_tabs { css, open_tab }
-import ./helpers { drawn_gears, gear_count, hold }
+import test_tabs { css, open_tab, wait }
+import ./helpers { DrawnGear, drag, point_at, drawn_gears, gear_count, hold }
 
 with test_tabs
 
 test "a line is sketched while it's drawn, and fills with gears when the pen lifts" {
   tab = open_tab("/")
   hold(tab, [(2000, 3000), (9000, 3000)])
-  sketched = tab.count(css(".sketch path"))
+  sketched = tab.count(css(".sketch circle"))
   expect sketched >= 7 and gear_count(tab) == 0
   tab.pointer_up()
-  expect gear_count(tab) == sketched and tab.count(css(".sketch path")) == 0
+  expect gear_count(tab) == sketched and tab.count(css(".sketch circle")) == 0
   expect drawn_gears(tab).all(gear => (gear.place.1 - 3000).abs() <= 10)
 }
 
@@ -29,4 +29,45 @@ test "a second finger doesn't disturb a stroke, and an interrupted stroke leaves
   tab.finger_move(sheet, 6000.0, 5000.0)
   tab.cancel_touch()
   expect gear_count(tab) == drawn.size and tab.count(css(".trail")) == 0
+}
+
+// How many teeth each gear has turned clockwise. None may have made half a turn.
+fn teeth_turned(before: [DrawnGear], after: [DrawnGear]) -> List<F64> {
+  List.filled_by(before.size, i => {
+    degrees = (after[i].degrees - before[i].degrees + 180.0).floor_mod(360.0) - 180.0
+    degrees / 360.0 * F64(before[i].teeth)
+  })
+}
+
+test "neighbors turn opposite ways, tooth for tooth, and a gear on its own stands still" {
+  tab = open_tab("/")
+  drag(tab, [(2000, 3000), (7000, 3000)])
+  drag(tab, [(9000, 6000)])
+  wait(1s)
+  before = drawn_gears(tab)
+  wait(500ms)
+  var turned = teeth_turned(before, drawn_gears(tab))
+  expect turned.pop() == 0.0 and tab.count(css(".gear.idle")) == 1
+  expect turned[0].abs() > 0.8
+  for i in 1..turned.size { expect turned[i].is_near(-turned[i - 1], 0.002) }
+}
+
+test "a hand overpowers the motor, which takes over again afterward" {
+  tab = open_tab("/")
+  drag(tab, [(2000, 3000), (7000, 3000)])
+  tab.click("Turn")
+  hold(tab, [(2400, 3000)])
+  before = drawn_gears(tab)
+
+  // That's an eighth of a turn, for a gear of 26 teeth.
+  point_at(tab, (2300, 3300))
+  wait(1s)
+  held = drawn_gears(tab)
+  for i, teeth in teeth_turned(before, held) {
+    expect teeth.is_near(if i % 2 == 0 { 3.25 } else { -3.25 }, 0.15)
+  }
+
+  tab.pointer_up()
+  wait(1s)
+  expect drawn_gears(tab) != held
 }

@@ -44,3 +44,6 @@
 }
 
 #sheet > g { pointer-events: none }
+
+#sheet.tool-hand { cursor: grab }
+#sheet.tool-hand:active { cursor: grabbing }

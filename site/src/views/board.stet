@@ -40,6 +40,7 @@ pub view Board() {
     <div class="paper" class.upright={@is_upright}>
       <svg
         id="sheet"
+        class="tool-{tools.tool.name}"
         viewBox={if @is_upright { "0 0 {height} {width}" } else { "0 0 {width} {height}" }}
         role="application"
         aria-label="The sheet"
@@ -50,7 +51,7 @@ pub view Board() {
       >
         <g transform={if @is_upright { "translate({height} 0) rotate(90)" } else { "rotate(0)" }}>
           <gears.Gears/>
-          if not tools.trail.is_empty() { <gears.Sketch/> }
+          if tools.tool == :pen and tools.is_pressed { <gears.Sketch/> }
         </g>
       </svg>
     </div>

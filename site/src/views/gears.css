@@ -4,3 +4,6 @@
 
 .sketch { fill: #ffffff66; fill-rule: evenodd; stroke: var(--pencil); stroke-width: 10 }
 .trail { fill: none; stroke: var(--ink); stroke-width: 30 }
+
+.gear { transition: fill-opacity 0.4s }
+.gear.idle { fill-opacity: 0.4; stroke: var(--pencil) }

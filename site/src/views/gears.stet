@@ -2,6 +2,7 @@
 import ../art/shapes
 import ../rules/gear { Gear }
 import ../rules/packing
+import ../state/drive
 import ../state/tools
 import ../state/workshop
 
@@ -15,13 +16,14 @@ pub view Gears() {
 view Cog(gear: Gear) {
   <g
     class="gear"
+    class.idle={gear.train != workshop.driven_train}
     data-teeth={gear.wheel.teeth}
     transform="translate({gear.wheel.x} {gear.wheel.y})"
   >
     <path
       d={shapes.body(gear.wheel.teeth)}
       fill={shapes.metal(gear.wheel)}
-      transform="rotate({gear.degrees(0).to_fixed(2)})"
+      transform="rotate({gear.degrees(drive.position.travel(gear)).to_fixed(2)})"
     />
     <circle r={shapes.hub_radius(gear.wheel.teeth)} fill={shapes.steel}/>
     <circle r="9" fill={shapes.ink}/>
@@ -33,12 +35,8 @@ pub view Sketch() {
 
   <g class="sketch">
     for i, gear in @planned[workshop.machine.gears.size..] key i {
-      <SketchedCog x={gear.wheel.x} y={gear.wheel.y} teeth={gear.wheel.teeth}/>
+      <circle cx={gear.wheel.x} cy={gear.wheel.y} r={gear.wheel.pitch_radius()}/>
     }
   </g>
   <path class="trail" d={shapes.line(tools.trail)}/>
-}
-
-view SketchedCog(x: Int, y: Int, teeth: Int) {
-  <path d={shapes.body(teeth)} transform="translate({x} {y})"/>
 }

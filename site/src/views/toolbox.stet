@@ -1,0 +1,21 @@
+// The bar below the desk, with the tools and a line about what's going on.
+import icons { Icon }
+import ../state/tools { Tool }
+
+table icon_of(tool: Tool) -> icons.Drawing {
+  :pen  => icons.pen_tool
+  :hand => icons.hand
+}
+
+pub view Toolbox() {
+  <footer>
+    <div class="tools" role="group" aria-label="Tools">
+      for tool in Tool.all {
+        <button aria-pressed={tools.tool == tool} on.click={tools.choose(tool)}>
+          <Icon name={icon_of(tool)}/>
+          {tool.label}
+        </button>
+      }
+    </div>
+  </footer>
+}
