@@ -1,5 +1,5 @@
 import test_tabs { css, open_tab, wait }
-import ./helpers { DrawnGear, drag, point_at, drawn_gears, gear_count, hold }
+import ./helpers { DrawnGear, drag, point_at, drawn_gears, place_of, gear_count, hold }
 
 with test_tabs
 
@@ -70,4 +70,29 @@ test "a hand overpowers the motor, which takes over again afterward" {
   tab.pointer_up()
   wait(1s)
   expect drawn_gears(tab) != held
+}
+
+test "a wrong plug changes nothing, and the right one stops the machine" {
+  tab = open_tab("/")
+  drag(tab, [(2000, 3000), (7000, 3000)])
+  tab.click("Hunt")
+  motor = place_of(tab, ".motor .appliance")
+  expect drawn_gears(tab).any(gear => gear.place == motor)
+  for _ in 0..2 { drag(tab, [place_of(tab, ".kettle .outlet")]) }
+  expect tab.has_text(css(".message"), "That was the kettle.")
+  wait(3s)
+  running = drawn_gears(tab)
+  wait(200ms)
+  expect drawn_gears(tab) != running and tab.count(css(".confession")) == 0
+
+  drag(tab, [place_of(tab, ".motor .outlet")])
+  expect tab.is_visible("You found the plug in 2 tries!") and tab.count(css(".confession")) == 1
+  wait(3s)
+  stopped = drawn_gears(tab)
+  wait(200ms)
+  expect drawn_gears(tab) == stopped
+
+  tab.click("Hide it again")
+  wait(500ms)
+  expect drawn_gears(tab) != stopped and tab.count(css(".pulled")) == 0
 }

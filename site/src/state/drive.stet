@@ -4,6 +4,7 @@ import ../rules/gear { Gear }
 import ../rules/machine { Machine }
 import ../rules/motion { Motion }
 import ../rules/sheet { Point, bearing, distance }
+import ./hunt
 import ./workshop
 
 // Nearer to the axle than this, a hand has no leverage.
@@ -13,7 +14,7 @@ pub var position = Motion()
 pub var held: Gear? = none
 pub var is_paused = Window.matches_media("(prefers-reduced-motion: reduce)")
 
-live driven = if @is_paused { none } else { workshop.invention.driven_gear() }
+live driven = if @is_paused or hunt.is_solved { none } else { workshop.invention.driven_gear() }
 
 task run {
   var last_frame = await Window.next_frame()

@@ -1,11 +1,15 @@
 // What pressing, moving and letting go on the sheet do, with each tool.
-import ../rules/sheet { Point }
+import ../rules/sheet { Point, distance }
 import ./drive
+import ./hunt
 import ./workshop
+
+const click_slop = 200.0
 
 pub table Tool | label: Str {
   pen          | "Draw"
   hand         | "Turn"
+  lens         | "Hunt"
 }
 
 pub var tool = Tool.pen
@@ -13,6 +17,9 @@ pub var pointer = sheet.point(F64(sheet.width / 2), F64(sheet.height / 2))
 
 // Where the pointer has been since it was pressed. It's empty between gestures.
 pub var trail: List<Point> = []
+
+// Whether the press was inside the lens. A tap elsewhere only brings the lens there.
+var is_aimed = false
 
 pub live is_pressed = not @trail.is_empty()
 
@@ -23,6 +30,7 @@ pub fn choose(chosen: Tool) {
 
 pub fn press(point: Point) {
   if @tool == :hand { drive.grab(point) }
+  @is_aimed = distance(@pointer, point) < hunt.lens_radius
   @trail = [point]
   @pointer = point
 }
@@ -38,6 +46,7 @@ pub fn release() {
   match @tool {
     :pen => workshop.draw(@trail)
     :hand => {}
+    :lens => if @is_aimed and distance(@trail[0], @pointer) < click_slop { hunt.pull(@pointer) }
   }
 
   cancel()

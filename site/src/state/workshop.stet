@@ -5,6 +5,7 @@ import ../rules/machine { Machine }
 import ../rules/packing { Meeting }
 import ../rules/sheet { Point }
 import ./drive
+import ./hunt
 
 pub var invention = Invention(Machine(), new_seed())
 
@@ -23,6 +24,7 @@ fn show(next: Invention) {
   drive.carry(@machine, next.machine)
   @invention = next
   @meetings = []
+  hunt.plug_in()
 }
 
 fn change(next: Invention) {
@@ -46,3 +48,5 @@ pub fn draw(trail: [Point]) {
   change(@invention.rebuilt(packed.machine))
   @meetings = packed.meetings
 }
+
+pub fn hide_cord(driver: Size? = none) { change(Invention(@machine, new_seed(), driver: driver)) }

@@ -47,3 +47,27 @@
 
 #sheet.tool-hand { cursor: grab }
 #sheet.tool-hand:active { cursor: grabbing }
+#sheet.tool-lens.on-plug { cursor: pointer }
+
+.paper.unlit { background: #8b8068 }
+
+.caption { position: absolute; inset: auto 2.5cqmin 1.5cqmin; margin: 0; font: italic 3cqmin var(--serif); color: #5c503f }
+
+.stamp {
+  position: absolute;
+  inset: auto 4cqmin 9cqmin auto;
+  margin: 0;
+  padding: 0.1em 0.5em;
+  border: 0.16em double;
+  font: bold 5.5cqmin var(--serif);
+  text-transform: uppercase;
+  color: var(--red-ink);
+  background: #fbf4e2bb;
+  rotate: -8deg;
+  pointer-events: none;
+  animation: stamp 0.25s 0.9s ease-in backwards;
+}
+
+@keyframes stamp {
+  from { scale: 2.5; opacity: 0 }
+}

@@ -1,7 +1,10 @@
 // The sheet on the desk. It passes the pointer on to the tools, in the sheet's own coordinates.
 import ../rules/sheet { Point, height, width }
 import ../state/tools
+import ../state/hunt
+import ../state/workshop
 import ./gears
+import ./underside
 
 // In a tall window the sheet gets a quarter turn, so that it can fill a phone's screen.
 var is_upright = false
@@ -37,9 +40,15 @@ fn move(event: PointerEvent) {
 
 pub view Board() {
   <div class="desk">
-    <div class="paper" class.upright={@is_upright}>
+    <div
+      class="paper"
+      class.upright={@is_upright}
+      class.unlit={hunt.pulled.has(:lamp) and not hunt.is_solved}
+    >
+      <Caption/>
       <svg
         id="sheet"
+        class.on-plug={hunt.plug_at(tools.pointer) is not none}
         class="tool-{tools.tool.name}"
         viewBox={if @is_upright { "0 0 {height} {width}" } else { "0 0 {width} {height}" }}
         role="application"
@@ -52,8 +61,24 @@ pub view Board() {
         <g transform={if @is_upright { "translate({height} 0) rotate(90)" } else { "rotate(0)" }}>
           <gears.Gears/>
           if tools.tool == :pen and tools.is_pressed { <gears.Sketch/> }
+          if hunt.is_solved {
+            <underside.Confession/>
+          } else if tools.tool == :lens {
+            <underside.Lens/>
+          }
         </g>
       </svg>
+      if hunt.is_solved { <p class="stamp">"Not perpetual"</p> }
     </div>
   </div>
+}
+
+view Caption() {
+  live all = workshop.machine.gears
+
+  <p class="caption">
+    <b>"Fig. 1. Perpetual motion. "</b>
+    "{@all.size.with_noun("gear", "gears")}, {@all.sum(gear => Int(gear.wheel.teeth))} teeth, "
+    if hunt.is_solved { "one cord." } else { "no cord whatsoever." }
+  </p>
 }

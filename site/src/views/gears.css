@@ -7,3 +7,5 @@
 
 .gear { transition: fill-opacity 0.4s }
 .gear.idle { fill-opacity: 0.4; stroke: var(--pencil) }
+
+.gap { fill: none; stroke: var(--red-ink); stroke-width: 24; stroke-dasharray: 40 54 }

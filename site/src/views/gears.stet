@@ -11,6 +11,11 @@ pub view Gears() {
   <g class="gears" stroke={shapes.ink}>
     for gear in workshop.machine.gears key gear.wheel { <Cog gear={gear}/> }
   </g>
+  for i, meeting in workshop.meetings key i {
+    if meeting is :gap(middle) {
+      <circle class="gap" cx={middle.x} cy={middle.y} r="150"/>
+    }
+  }
 }
 
 view Cog(gear: Gear) {

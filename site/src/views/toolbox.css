@@ -5,11 +5,7 @@ footer { display: flex; align-items: center; gap: 0.4rem 1.25rem; height: 4.5rem
 .tools button { min-height: 2.6rem }
 .tools [aria-pressed="true"] { background: var(--brass); border-color: var(--brass); color: var(--ink) }
 
-.message { display: flex; flex: 1; align-items: center; gap: 0.75rem }
-.message p { flex: 1; margin: 0; font: 1.1rem/1.25 var(--serif); color: #eadcc0 }
-
 @media (max-width: 60rem) {
   footer { flex-direction: column-reverse; align-items: stretch; height: 7.75rem; padding: 0.4rem 0.75rem }
   .tools button { flex: 1; flex-direction: column; gap: 0.1rem; height: auto; min-width: 0; padding: 0.35rem 0 }
-  .message p { font-size: 0.95rem; text-align: center }
 }

@@ -1,10 +1,12 @@
 // The bar below the desk, with the tools and a line about what's going on.
 import icons { Icon }
 import ../state/tools { Tool }
+import ./message { Message }
 
 table icon_of(tool: Tool) -> icons.Drawing {
   :pen  => icons.pen_tool
   :hand => icons.hand
+  :lens => icons.search
 }
 
 pub view Toolbox() {
@@ -17,5 +19,6 @@ pub view Toolbox() {
         </button>
       }
     </div>
+    <Message/>
   </footer>
 }

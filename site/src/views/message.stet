@@ -1,0 +1,49 @@
+// A line that says what has just happened, or what to try next.
+import ../rules/cords { Appliance }
+import ../state/hunt
+import ../state/tools
+import ../state/workshop
+
+pub view Message() {
+  <div class="message">
+    <p role="status">{advice()}</p>
+    if hunt.is_solved {
+      <button class="primary" on.click={workshop.hide_cord()}>"Hide it again"</button>
+    }
+  </div>
+}
+
+fn advice() -> Text {
+  if workshop.machine.gears.is_empty() {
+    return "The sheet is blank. Draw any line, and it fills with gears."
+  }
+
+  if hunt.is_solved {
+    return "You found the plug in {hunt.pulled.size.with_noun("try", "tries")}!"
+  }
+
+  match tools.tool {
+    :pen => pen_advice()
+    :hand => "Take hold of any gear, and wind it round."
+    :lens => hunt_advice(hunt.pulled.last())
+  }
+}
+
+fn pen_advice() -> Text {
+  if workshop.meetings.any(meeting => meeting is :gap(_)) {
+    "No gears would fit and turn at the red mark, so there's a gap."
+  } else if workshop.idle_count > 0 {
+    "{workshop.idle_count.with_noun("gear is", "gears are")} standing still. Draw a line from there to a moving gear."
+  } else if workshop.meetings.has(:recounted) {
+    "An odd number of gears would have jammed that loop, so it got an even number."
+  } else {
+    "Draw any line, and it fills with gears. Touch an old line to mesh with it."
+  }
+}
+
+table hunt_advice(last_pulled: Appliance?) -> Str {
+  some(:lamp)   => "That was the lamp. The machine ticks on in the gloom."
+  some(:kettle) => "That was the kettle. No tea, and the machine is still running."
+  some(:radio)  => "That was the radio. Now you can hear the gears gloating."
+  else          => "Look under the paper. Follow the cord that starts at a gear, and click its plug."
+}
