@@ -32,3 +32,13 @@ h1 {
 }
 
 h1 em { color: var(--brass) }
+
+.actions { display: flex; align-items: center; gap: 0.35rem }
+
+.toasts { --toasts-inset: auto 1rem 8rem auto }
+
+@media (max-width: 50rem) {
+  .workshop > header { flex-wrap: wrap; justify-content: center; padding-inline: 0.5rem }
+  .roomy { display: none }
+  h1 { font-size: 1.3rem }
+}

@@ -1,12 +1,13 @@
+import widgets/toasts
 import ./views/board { Board }
+import ./views/header { Header }
 import ./views/toolbox { Toolbox }
 
 view Page() {
   <main class="workshop dark">
-    <header>
-      <h1>"The " <em>"Suspicious"</em> " Gear Pen"</h1>
-    </header>
+    <Header/>
     <Board/>
     <Toolbox/>
+    <toasts.ToastList/>
   </main>
 }

@@ -96,3 +96,47 @@ test "a wrong plug changes nothing, and the right one stops the machine" {
   wait(500ms)
   expect drawn_gears(tab) != stopped and tab.count(css(".pulled")) == 0
 }
+
+test "the saved picture has each gear in its place, turning at its own rate" {
+  tab = open_tab("/")
+  expect tab.is_disabled("Save picture")
+  drag(tab, [(2000, 3000), (7000, 3000)])
+  drag(tab, [(9000, 6000)])
+  tab.click("Save picture")
+  file = tab.downloads()[0].text()
+  groups = file.split_text("<g ").list()
+  gears = drawn_gears(tab)
+  expect groups.size == gears.size + 1
+  for i, gear in gears {
+    expect groups[i + 1].contains("translate({gear.place.0} {gear.place.1})")
+    turn = if i % 2 == 0 { 360 } else { -360 }
+    expect groups[i + 1].contains("to=\"{turn}\" dur=\"{gear.teeth * 400}ms\"")
+      == (i < gears.size - 1)
+  }
+}
+
+test "a link shows a friend the same machine and plug, and leaves their own sheet alone" {
+  tab = open_tab("/")
+  drag(tab, [(2000, 3000), (7000, 3000)])
+  tab.click("Hunt")
+  tab.click("Share")
+  friend = open_tab("/", browser: "friend")
+  drag(friend, [(9000, 6000)])
+  friend.visit("/#{tab.value("Link").cut('#').1 else ""}")
+  expect gear_count(friend) == gear_count(tab)
+  friend.click("Hunt")
+  expect place_of(friend, ".motor .outlet") == place_of(tab, ".motor .outlet")
+  drag(friend, [place_of(friend, ".motor .outlet")])
+  friend.click("Hide it again")
+  friend.click("Draw your own")
+  expect gear_count(friend) == 1
+}
+
+test "a drawing outlasts a reload and a damaged link, and two tabs share it" {
+  (tab, other) = (open_tab("/"), open_tab("/"))
+  drag(tab, [(9000, 6000)])
+  drag(other, [(3000, 3000)])
+  tab.visit("/#AAAA")
+  tab.reload()
+  expect gear_count(tab) == 2 and tab.is_visible("That link is damaged, so here's your own sheet.")
+}

@@ -1,11 +1,16 @@
 // The invention that's on the desk, and the changes that can be made to it.
+import router
+import storage
 import extra/undo
+import widgets/toasts
 import ../rules/invention { Invention }
 import ../rules/machine { Machine }
 import ../rules/packing { Meeting }
+import ../rules/patent
 import ../rules/sheet { Point }
 import ./drive
 import ./hunt
+import ./tools
 
 pub var invention = Invention(Machine(), new_seed())
 
@@ -18,6 +23,32 @@ pub live machine = @invention.machine
 pub live driven_train = @invention.driven_gear()?.train
 pub live idle_count = @machine.gears.count(gear => gear.train != @driven_train)
 
+// A friend's machine can be played with, but it never replaces the one that's saved.
+pub var is_visiting = false
+
+live saved = storage.slot<Text>("invention", "", on.outside_change: if not @is_visiting { open() })
+
+task follow_address {
+  restart on router.fragment()
+
+  open()
+}
+
+// Shows the machine that's in the address, or else the one that's saved.
+fn open() {
+  shared = patent.parse(router.fragment())
+  if shared is none and not router.fragment().is_empty() {
+    toasts.show("That link is damaged, so here's your own sheet.", kind: :warning)
+  }
+
+  @is_visiting = shared is not none
+  tools.choose(if @is_visiting { :hand } else { :pen })
+  @history.clear()
+  show(shared else patent.parse(@saved.value) else Invention(Machine(), new_seed()))
+}
+
+pub fn go_home() { router.push("/") }
+
 fn new_seed() -> u16 { u16(Random.below(65536)) }
 
 fn show(next: Invention) {
@@ -27,20 +58,25 @@ fn show(next: Invention) {
   hunt.plug_in()
 }
 
+fn keep(next: Invention) {
+  show(next)
+  if not @is_visiting { @saved.set(patent.write(next)) }
+}
+
 fn change(next: Invention) {
   if next == @invention { return }
   @history.record(@invention)
-  show(next)
+  keep(next)
 }
 
 pub fn step_back() {
   var earlier = copy @invention
-  if @history.undo(edit earlier) { show(earlier) }
+  if @history.undo(edit earlier) { keep(earlier) }
 }
 
 pub fn step_forward() {
   var later = copy @invention
-  if @history.redo(edit later) { show(later) }
+  if @history.redo(edit later) { keep(later) }
 }
 
 pub fn draw(trail: [Point]) {

@@ -24,6 +24,7 @@ fn advice() -> Text {
 
   match tools.tool {
     :pen => pen_advice()
+    :hand if workshop.is_visiting => "They say it runs forever. Turn any gear, or hunt for a plug."
     :hand => "Take hold of any gear, and wind it round."
     :lens => hunt_advice(hunt.pulled.last())
   }

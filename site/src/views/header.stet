@@ -1,0 +1,60 @@
+// The bar above the desk, with the title and the buttons that act on the whole sheet.
+import browser
+import icons { Icon }
+import widgets/dialog
+import widgets/toasts
+import ../art/picture
+import ../rules/patent
+import ../state/workshop
+
+pub view Header() {
+  var is_sharing = false
+  live is_blank = workshop.machine.gears.is_empty()
+
+  <header>
+    <h1>"The " <em>"Suspicious"</em> " Gear Pen"</h1>
+    <div class="actions">
+      <button aria-label="Save picture" disabled={@is_blank} on.click={save_picture()}>
+        <Icon name={icons.download}/>
+        <span class="roomy">"Save picture"</span>
+      </button>
+      if workshop.is_visiting {
+        <button class="primary" on.click={workshop.go_home()}>"Draw your own"</button>
+      } else {
+        <button class="primary" disabled={@is_blank} on.click={@is_sharing = true}>"Share"</button>
+      }
+    </div>
+    if @is_sharing { <Share on.close={@is_sharing = false}/> }
+  </header>
+}
+
+fn save_picture() {
+  Files.download(
+    File([picture.svg(workshop.invention)], "perpetual-motion.svg", type: "image/svg+xml")
+  )
+  toasts.show("Saved. Open it in a browser to see it run.")
+}
+
+view Share(on.close) {
+  var link = "{window.location.href.cut('#').0}#{patent.write(workshop.invention)}"
+
+  action copy_link() {
+    skip if running
+
+    toasts.show(
+      if await Clipboard.write(@link) { "Copied." } else { "Copy it from the box instead." }
+    )
+  }
+
+  <dialog.Dialog aria-label="Challenge a friend" on.close={on.close()}>
+    <div class="stack">
+      <h2>"Challenge a friend"</h2>
+      <p>"The whole machine is in this link. They can turn its wheels and hunt for its plug."</p>
+      <input aria-label="Link" readonly value={@link}/>
+      <div class="row">
+        <button class="primary" on.click={copy_link()}>"Copy link"</button>
+        <button on.click={on.close()}>"Close"</button>
+      </div>
+    </div>
+  </dialog.Dialog>
+}
