@@ -1,10 +1,10 @@
 import test_tabs { css, open_tab, wait }
-import ./helpers { DrawnGear, drag, point_at, drawn_gears, place_of, gear_count, hold }
+import ./helpers { DrawnGear, blank_sheet, drag, point_at, drawn_gears, place_of, gear_count, hold }
 
 with test_tabs
 
 test "a line is sketched while it's drawn, and fills with gears when the pen lifts" {
-  tab = open_tab("/")
+  tab = blank_sheet()
   hold(tab, [(2000, 3000), (9000, 3000)])
   sketched = tab.count(css(".sketch circle"))
   expect sketched >= 7 and gear_count(tab) == 0
@@ -14,7 +14,7 @@ test "a line is sketched while it's drawn, and fills with gears when the pen lif
 }
 
 test "a second finger doesn't disturb a stroke, and an interrupted stroke leaves nothing" {
-  tab = open_tab("/")
+  tab = blank_sheet()
   sheet = css("#sheet")
   tab.finger_down(sheet, 2000.0, 3000.0)
   tab.finger_down(sheet, 2000.0, 6000.0, finger: 2)
@@ -40,7 +40,7 @@ fn teeth_turned(before: [DrawnGear], after: [DrawnGear]) -> List<F64> {
 }
 
 test "neighbors turn opposite ways, tooth for tooth, and a gear on its own stands still" {
-  tab = open_tab("/")
+  tab = blank_sheet()
   drag(tab, [(2000, 3000), (7000, 3000)])
   drag(tab, [(9000, 6000)])
   wait(1s)
@@ -53,7 +53,7 @@ test "neighbors turn opposite ways, tooth for tooth, and a gear on its own stand
 }
 
 test "a hand overpowers the motor, which takes over again afterward" {
-  tab = open_tab("/")
+  tab = blank_sheet()
   drag(tab, [(2000, 3000), (7000, 3000)])
   tab.click("Turn")
   hold(tab, [(2400, 3000)])
@@ -73,7 +73,9 @@ test "a hand overpowers the motor, which takes over again afterward" {
 }
 
 test "a wrong plug changes nothing, and the right one stops the machine" {
-  tab = open_tab("/")
+  set_time_limit(120s)
+  tab = blank_sheet()
+  tab.set_frame_rate(15)
   drag(tab, [(2000, 3000), (7000, 3000)])
   tab.click("Hunt")
   motor = place_of(tab, ".motor .appliance")
@@ -98,7 +100,7 @@ test "a wrong plug changes nothing, and the right one stops the machine" {
 }
 
 test "the saved picture has each gear in its place, turning at its own rate" {
-  tab = open_tab("/")
+  tab = blank_sheet()
   expect tab.is_disabled("Save picture")
   drag(tab, [(2000, 3000), (7000, 3000)])
   drag(tab, [(9000, 6000)])
@@ -116,11 +118,11 @@ test "the saved picture has each gear in its place, turning at its own rate" {
 }
 
 test "a link shows a friend the same machine and plug, and leaves their own sheet alone" {
-  tab = open_tab("/")
+  tab = blank_sheet()
   drag(tab, [(2000, 3000), (7000, 3000)])
   tab.click("Hunt")
   tab.click("Share")
-  friend = open_tab("/", browser: "friend")
+  friend = blank_sheet(browser: "friend")
   drag(friend, [(9000, 6000)])
   friend.visit("/#{tab.value("Link").cut('#').1 else ""}")
   expect gear_count(friend) == gear_count(tab)
@@ -133,10 +135,49 @@ test "a link shows a friend the same machine and plug, and leaves their own shee
 }
 
 test "a drawing outlasts a reload and a damaged link, and two tabs share it" {
-  (tab, other) = (open_tab("/"), open_tab("/"))
+  (tab, other) = (blank_sheet(), blank_sheet())
   drag(tab, [(9000, 6000)])
   drag(other, [(3000, 3000)])
   tab.visit("/#AAAA")
   tab.reload()
   expect gear_count(tab) == 2 and tab.is_visible("That link is damaged, so here's your own sheet.")
+}
+
+test "the first screen has a machine, and the caption counts it" {
+  tab = open_tab("/")
+  gears = drawn_gears(tab)
+  expect gears.size > 20
+  expect tab.has_text(css(".caption"), " {gears.size} gears, {gears.sum(gear => gear.teeth)} teeth")
+  tab.click("New")
+  tab.click("Blank sheet")
+  expect tab.has_text(css(".caption"), " 0 gears, 0 teeth")
+  tab.click("Undo")
+  expect gear_count(tab) == gears.size
+}
+
+test "erasing a gear cuts off the ones beyond it, until that's undone" {
+  tab = blank_sheet()
+  drag(tab, [(2000, 3000), (9000, 3000)])
+  gears = drawn_gears(tab)
+  tab.click("Wire")
+  drag(tab, [gears[0].place])
+  expect place_of(tab, ".motor .appliance") == gears[0].place
+  tab.click("Erase")
+  drag(tab, [(gears[2].place.0, 1000), (gears[2].place.0, 5000)])
+  expect tab.has_text(css(".message"), "{gears.size - 3} gears are standing still.")
+  tab.press("ctrl+z")
+  expect gear_count(tab) == gears.size and tab.count(css(".idle")) == 0
+  tab.click("Redo")
+  tab.reload()
+  expect tab.count(css(".idle")) == gears.size - 3
+}
+
+test "the keys draw a line, and Escape abandons one" {
+  tab = blank_sheet()
+  tab.focus(css("#sheet"))
+  ending = each("space", "escape")
+  tab.press("space")
+  for _ in 0..10 { tab.press("right") }
+  tab.press(ending)
+  expect (gear_count(tab) > 1) == (ending == "space") and tab.count(css(".trail")) == 0
 }

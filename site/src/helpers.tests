@@ -1,5 +1,12 @@
 // Steps and questions that the page's tests share. They go only by what the page has drawn.
-import test_tabs { BrowserTab, css }
+import test_tabs { BrowserTab, css, open_tab }
+
+pub fn blank_sheet(browser: Str = "tab") -> BrowserTab {
+  tab = open_tab("/", browser: browser)
+  tab.click("New")
+  tab.click("Blank sheet")
+  tab
+}
 
 pub fn point_at(tab: BrowserTab, place: (Int, Int)) {
   tab.point_at(css("#sheet"), F64(place.0), F64(place.1))

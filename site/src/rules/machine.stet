@@ -90,7 +90,7 @@ pub fn Machine.plus_wheel(self, wheel: Wheel) -> Machine {
 pub fn Machine.without(self, index: Size) -> Machine {
   require index < @gears.size
 
-  var gears = @gears
+  var gears = copy @gears
   _ = gears.remove(index)
   Machine.of(gears) catch _ {
     panic("taking a gear out can't make the others overlap or jam")

@@ -32,7 +32,7 @@ type Packer {
   meetings: List<Meeting> = [],
 }
 
-pub fn pack(machine: Machine, trail: [Point]) -> Packed {
+pub fn pack(take machine: Machine, trail: [Point]) -> Packed {
   var packer = Packer { stroke: Stroke(trail), machine }
   while packer.at < packer.stroke.points.size {
     packer.step()

@@ -29,10 +29,7 @@ task run {
 
 pub fn toggle_pause() { @is_paused = not @is_paused }
 
-pub fn carry(before: Machine, after: Machine) {
-  @position = @position.carried(before, after)
-  let_go()
-}
+pub fn carry(before: Machine, after: Machine) { @position = @position.carried(before, after) }
 
 pub fn grab(point: Point) {
   @held = workshop.machine.gear_at(point).map(index => workshop.machine.gears[index])

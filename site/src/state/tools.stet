@@ -1,5 +1,6 @@
 // What pressing, moving and letting go on the sheet do, with each tool.
 import ../rules/sheet { Point, distance }
+import ../rules/stroke { Stroke }
 import ./drive
 import ./hunt
 import ./workshop
@@ -8,6 +9,8 @@ const click_slop = 200.0
 
 pub table Tool | label: Str {
   pen          | "Draw"
+  eraser       | "Erase"
+  cord         | "Wire"
   hand         | "Turn"
   lens         | "Hunt"
 }
@@ -22,6 +25,16 @@ pub var trail: List<Point> = []
 var is_aimed = false
 
 pub live is_pressed = not @trail.is_empty()
+
+// The gears that the eraser has passed over, which go when it's lifted.
+pub live doomed = if @tool == :eraser {
+  Set.of(Stroke(@trail).points.filter_map(point => workshop.machine.gear_at(point)))
+} else {
+  Set<Size>()
+}
+
+// A friend can't change the machine, or look up its secret.
+pub live offered = Tool.all.filter(each => not workshop.is_visiting or each is :hand | :lens)
 
 pub fn choose(chosen: Tool) {
   cancel()
@@ -45,6 +58,10 @@ pub fn release() {
   if not @is_pressed { return }
   match @tool {
     :pen => workshop.draw(@trail)
+    :eraser => workshop.erase(@doomed)
+    :cord => if workshop.machine.gear_at(@pointer) is some(gear) {
+      workshop.hide_cord(driver: gear)
+    }
     :hand => {}
     :lens => if @is_aimed and distance(@trail[0], @pointer) < click_slop { hunt.pull(@pointer) }
   }

@@ -7,6 +7,7 @@ import ../rules/invention { Invention }
 import ../rules/machine { Machine }
 import ../rules/packing { Meeting }
 import ../rules/patent
+import ../rules/samples { Sample }
 import ../rules/sheet { Point }
 import ./drive
 import ./hunt
@@ -44,7 +45,7 @@ fn open() {
   @is_visiting = shared is not none
   tools.choose(if @is_visiting { :hand } else { :pen })
   @history.clear()
-  show(shared else patent.parse(@saved.value) else Invention(Machine(), new_seed()))
+  show(shared else patent.parse(@saved.value) else Invention(Sample.snail.machine(), new_seed()))
 }
 
 pub fn go_home() { router.push("/") }
@@ -52,6 +53,7 @@ pub fn go_home() { router.push("/") }
 fn new_seed() -> u16 { u16(Random.below(65536)) }
 
 fn show(next: Invention) {
+  tools.cancel()
   drive.carry(@machine, next.machine)
   @invention = next
   @meetings = []
@@ -86,3 +88,17 @@ pub fn draw(trail: [Point]) {
 }
 
 pub fn hide_cord(driver: Size? = none) { change(Invention(@machine, new_seed(), driver: driver)) }
+
+pub fn erase(doomed: Set<Size>) {
+  var left = copy @machine
+  for index in reverse 0..@machine.gears.size {
+    if doomed.has(index) { left = left.without(index) }
+  }
+
+  change(@invention.rebuilt(left))
+}
+
+pub fn start_over(sample: Sample) {
+  tools.choose(:pen)
+  change(Invention(sample.machine(), new_seed()))
+}

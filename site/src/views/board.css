@@ -71,3 +71,7 @@
 @keyframes stamp {
   from { scale: 2.5; opacity: 0 }
 }
+
+.cursor { visibility: hidden; fill: var(--red-ink); stroke: white; stroke-width: 20 }
+#sheet:focus-visible .cursor { visibility: visible }
+#sheet:not(:focus-visible) { outline: none }

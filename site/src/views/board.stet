@@ -1,5 +1,6 @@
 // The sheet on the desk. It passes the pointer on to the tools, in the sheet's own coordinates.
 import ../rules/sheet { Point, height, width }
+import ../state/keys
 import ../state/tools
 import ../state/hunt
 import ../state/workshop
@@ -52,7 +53,9 @@ pub view Board() {
         class="tool-{tools.tool.name}"
         viewBox={if @is_upright { "0 0 {height} {width}" } else { "0 0 {width} {height}" }}
         role="application"
-        aria-label="The sheet"
+        aria-label="The sheet. The arrow keys move the tool, and Space presses or lifts it."
+        tabindex="0"
+        on.keydown={keys.steer(event)}
         on.pointerdown={press(event)}
         on.pointermove={move(event)}
         on.pointerup={if event.id == @pointer_id { tools.release() }}
@@ -61,11 +64,12 @@ pub view Board() {
         <g transform={if @is_upright { "translate({height} 0) rotate(90)" } else { "rotate(0)" }}>
           <gears.Gears/>
           if tools.tool == :pen and tools.is_pressed { <gears.Sketch/> }
-          if hunt.is_solved {
+          if hunt.is_solved or tools.tool == :cord {
             <underside.Confession/>
           } else if tools.tool == :lens {
             <underside.Lens/>
           }
+          <circle class="cursor" cx={tools.pointer.x} cy={tools.pointer.y} r="60"/>
         </g>
       </svg>
       if hunt.is_solved { <p class="stamp">"Not perpetual"</p> }

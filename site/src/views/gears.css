@@ -9,3 +9,4 @@
 .gear.idle { fill-opacity: 0.4; stroke: var(--pencil) }
 
 .gap { fill: none; stroke: var(--red-ink); stroke-width: 24; stroke-dasharray: 40 54 }
+.gear.doomed { fill-opacity: 0.1; stroke: var(--red-ink) }

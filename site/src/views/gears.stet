@@ -9,7 +9,9 @@ import ../state/workshop
 pub view Gears() {
   <path class="frame" d={shapes.frame(workshop.machine)}/>
   <g class="gears" stroke={shapes.ink}>
-    for gear in workshop.machine.gears key gear.wheel { <Cog gear={gear}/> }
+    for i, gear in workshop.machine.gears key gear.wheel {
+      <Cog gear={gear} is_doomed={tools.doomed.has(i)}/>
+    }
   </g>
   for i, meeting in workshop.meetings key i {
     if meeting is :gap(middle) {
@@ -18,9 +20,10 @@ pub view Gears() {
   }
 }
 
-view Cog(gear: Gear) {
+view Cog(gear: Gear, is_doomed: Bool) {
   <g
     class="gear"
+    class.doomed={is_doomed}
     class.idle={gear.train != workshop.driven_train}
     data-teeth={gear.wheel.teeth}
     transform="translate({gear.wheel.x} {gear.wheel.y})"

@@ -2,9 +2,12 @@
 import browser
 import icons { Icon }
 import widgets/dialog
+import widgets/menus
 import widgets/toasts
 import ../art/picture
 import ../rules/patent
+import ../rules/samples { Sample }
+import ../state/drive
 import ../state/workshop
 
 pub view Header() {
@@ -14,6 +17,12 @@ pub view Header() {
   <header>
     <h1>"The " <em>"Suspicious"</em> " Gear Pen"</h1>
     <div class="actions">
+      if not workshop.is_visiting { <SheetButtons/> }
+      <IconButton
+        label={if drive.is_paused { "Run" } else { "Pause" }}
+        icon={if drive.is_paused { icons.play } else { icons.pause }}
+        on.click={drive.toggle_pause()}
+      />
       <button aria-label="Save picture" disabled={@is_blank} on.click={save_picture()}>
         <Icon name={icons.download}/>
         <span class="roomy">"Save picture"</span>
@@ -26,6 +35,31 @@ pub view Header() {
     </div>
     if @is_sharing { <Share on.close={@is_sharing = false}/> }
   </header>
+}
+
+view SheetButtons() {
+  <menus.Menu>
+    view label() { "New" }
+    for sample in Sample.all {
+      <menus.MenuItem on.click={workshop.start_over(sample)}>{sample.label}</menus.MenuItem>
+    }
+  </menus.Menu>
+  <IconButton
+    label="Undo"
+    icon={icons.undo_2}
+    disabled={not workshop.history.can_undo()}
+    on.click={workshop.step_back()}
+  />
+  <IconButton
+    label="Redo"
+    icon={icons.redo_2}
+    disabled={not workshop.history.can_redo()}
+    on.click={workshop.step_forward()}
+  />
+}
+
+view IconButton(label: Str, icon: icons.Drawing, ...button) {
+  <button class="icon ghost" aria-label={label} data-tip={label} ...><Icon name={icon}/></button>
 }
 
 fn save_picture() {

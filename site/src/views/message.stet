@@ -24,6 +24,9 @@ fn advice() -> Text {
 
   match tools.tool {
     :pen => pen_advice()
+    :eraser if workshop.idle_count > 0 => pen_advice()
+    :eraser => "Click a gear or rub over several to take them out."
+    :cord => "No peeking, friends. Click the gear that the cord should drive."
     :hand if workshop.is_visiting => "They say it runs forever. Turn any gear, or hunt for a plug."
     :hand => "Take hold of any gear, and wind it round."
     :lens => hunt_advice(hunt.pulled.last())

@@ -4,15 +4,17 @@ import ../state/tools { Tool }
 import ./message { Message }
 
 table icon_of(tool: Tool) -> icons.Drawing {
-  :pen  => icons.pen_tool
-  :hand => icons.hand
-  :lens => icons.search
+  :pen    => icons.pen_tool
+  :eraser => icons.eraser
+  :cord   => icons.plug
+  :hand   => icons.hand
+  :lens   => icons.search
 }
 
 pub view Toolbox() {
   <footer>
     <div class="tools" role="group" aria-label="Tools">
-      for tool in Tool.all {
+      for tool in tools.offered {
         <button aria-pressed={tools.tool == tool} on.click={tools.choose(tool)}>
           <Icon name={icon_of(tool)}/>
           {tool.label}
