@@ -25,6 +25,7 @@ pub data Packed { machine: Machine, meetings: List<Meeting> = [] }
 type Packer {
   stroke: Stroke,
   machine: Machine,
+  is_sketching: Bool = false,
   // How far along the stroke the walk has come.
   at: Size = 0,
   // The latest chain, or just the old gear that the line last passed over.
@@ -34,13 +35,24 @@ type Packer {
 
 pub fn pack(take machine: Machine, trail: [Point]) -> Packed {
   var packer = Packer { stroke: Stroke(trail), machine }
-  while packer.at < packer.stroke.points.size {
-    packer.step()
-    packer.at += 1
-  }
-
+  packer.walk()
   meetings = packer.meetings.filter(meeting => not is_filled_gap(meeting, packer.machine))
   Packed { machine: packer.machine, meetings }
+}
+
+// Roughly the wheels that `pack` would add. It skips the slow search for joins, so that it can keep
+// up with a moving pen.
+pub fn sketch(machine: Machine, trail: [Point]) -> List<Wheel> {
+  var packer = Packer { stroke: Stroke(trail), machine, is_sketching: true }
+  packer.walk()
+  packer.machine.gears[machine.gears.size..].map(gear => gear.wheel)
+}
+
+fn Packer.walk(edit self) {
+  while @at < @stroke.points.size {
+    @step()
+    @at += 1
+  }
 }
 
 // Other gears may be in the way of a join, or may have been put there since.
@@ -84,7 +96,7 @@ fn Packer.meet(edit self, target: Size) {
   @at = @stroke.approach(@at, nearest.wheel.center())
   is_loop = nearest.train == @machine.gears[@links[@links.size - 1].tip].train
   choices = [target] + @machine.neighbors(target)
-  if bridge.build(@links, choices, @stroke, @at) is some(built) {
+  if not @is_sketching and bridge.build(@links, choices, @stroke, @at) is some(built) {
     @machine = built.machine
     @meetings.push(
       if not is_loop { :linked } else if built.is_recounted { :recounted } else { :closed }

@@ -21,6 +21,9 @@ pub view Gears() {
 }
 
 view Cog(gear: Gear, is_doomed: Bool) {
+  // As a live value, this isn't worked out again for each frame.
+  live outline = shapes.body(gear.wheel.teeth)
+
   <g
     class="gear"
     class.doomed={is_doomed}
@@ -29,7 +32,7 @@ view Cog(gear: Gear, is_doomed: Bool) {
     transform="translate({gear.wheel.x} {gear.wheel.y})"
   >
     <path
-      d={shapes.body(gear.wheel.teeth)}
+      d={@outline}
       fill={shapes.metal(gear.wheel)}
       transform="rotate({gear.degrees(drive.position.travel(gear)).to_fixed(2)})"
     />
@@ -39,11 +42,11 @@ view Cog(gear: Gear, is_doomed: Bool) {
 }
 
 pub view Sketch() {
-  live planned = packing.pack(workshop.machine, tools.trail).machine.gears
+  live planned = packing.sketch(workshop.machine, tools.trail)
 
   <g class="sketch">
-    for i, gear in @planned[workshop.machine.gears.size..] key i {
-      <circle cx={gear.wheel.x} cy={gear.wheel.y} r={gear.wheel.pitch_radius()}/>
+    for i, wheel in @planned key i {
+      <circle cx={wheel.x} cy={wheel.y} r={wheel.pitch_radius()}/>
     }
   </g>
   <path class="trail" d={shapes.line(tools.trail)}/>
