@@ -46,6 +46,22 @@ test "meshed teeth never cut into each other" (
   }
 }
 
+// A link can hold a mesh that's tighter or looser than any that the pen makes.
+test "nor do they in the tightest mesh or the loosest, for any two sizes" {
+  set_time_limit(120s)
+  a = Gear { wheel: Wheel { x: 5000, y: 3000, teeth: each(8..=26) }, phase: 370 }
+  for teeth in 8..=26 {
+    for (slack, error) in [(0, -play), (0, play), (4, -play), (4, play)] {
+      wheel = Wheel { x: 5000 + 22 * (a.wheel.teeth + teeth) + slack, y: 3000, teeth }
+      timed = Gear.driven_by(a, wheel)
+      b = Gear { ..timed, phase: (timed.phase + error).floor_mod(ticks_per_tooth) }
+      for travel in 0..ticks_per_tooth by 50 {
+        expect not cuts_into(a, b, travel) and not cuts_into(b, a, travel)
+      }
+    }
+  }
+}
+
 test "teeth that are badly timed do cut into each other" {
   (a, b) = meshed_pair(12, 20, 1.0, 250)
   expect cuts_into(a, b, 0)
@@ -54,5 +70,6 @@ test "teeth that are badly timed do cut into each other" {
 test "no tooth is drawn beyond the circle that the rules keep clear" {
   wheel = Wheel { x: 0, y: 0, teeth: each(8..=26) }
   expect rim(wheel.teeth).all(corner => wheel.distance_to(corner) < 0.001)
+  expect rim(wheel.teeth).all(corner => corner.length() < F64(22 * wheel.teeth + 36) + 0.001)
   expect rim(wheel.teeth).count(corner => wheel.distance_to(corner) > -0.001) == 2 * wheel.teeth
 }

@@ -1,6 +1,28 @@
 // The brief's rules in its own terms. Each is proved of every Machine, and none of this is built.
+// The laws measure for themselves, in plain numbers, so that a slip in wheel.stet can't bend them.
 import ./machine { Machine }
-import ./wheel { are_meshed }
+import ./wheel { Wheel, are_meshed }
+
+// The square of the distance between two axles.
+pub spec fn span_squared(a: Wheel, b: Wheel) -> Int {
+  (a.x - b.x) * (a.x - b.x) + (a.y - b.y) * (a.y - b.y)
+}
+
+// What that is when there's `room` between the pitch circles. A tooth adds 22 to a radius.
+pub spec fn span_squared_with(room: Int, a: Wheel, b: Wheel) -> Int {
+  (22 * (a.teeth + b.teeth) + room) * (22 * (a.teeth + b.teeth) + room)
+}
+
+// Teeth reach 36 beyond the pitch circle, so only gears that are this near can touch.
+pub spec fn can_touch(a: Wheel, b: Wheel) -> Bool {
+  span_squared(a, b) <= span_squared_with(2 * 36, a, b)
+}
+
+// Wheels mesh just when their pitch circles touch, or miss by no more than 4.
+pub proof fn a_mesh_is_pitch_circles_that_touch(a: Wheel, b: Wheel) {
+  claim are_meshed(a, b)
+    == (span_squared_with(0, a, b) <= span_squared(a, b) <= span_squared_with(4, a, b))
+}
 
 // `earlier` and `later` give how far each train has moved at two moments. In between, a gear makes
 // `ticks / (1000 × teeth)` turns, so equal and opposite ticks are turns in the inverse ratio of the
@@ -30,7 +52,25 @@ pub proof fn unmeshed_gears_never_overlap(machine: Machine, i: Size, j: Size) {
   spec a = machine.gears[i].wheel
   spec b = machine.gears[j].wheel
   spec reach = a.tip_radius() + b.tip_radius()
-  claim are_meshed(a, b) or (a.x - b.x) * (a.x - b.x) + (a.y - b.y) * (a.y - b.y) > reach * reach
+  claim are_meshed(a, b) or span_squared(a, b) > reach * reach
+
+  // At least 40 of paper shows between their teeth.
+  claim are_meshed(a, b) or span_squared(a, b) >= span_squared_with(2 * 36 + 40, a, b)
+}
+
+// Whatever the code calls a mesh, no gear is sunk into another, and none brushes against a gear
+// that it doesn't drive.
+pub proof fn gears_that_touch_drive_each_other(machine: Machine, i: Size, j: Size) {
+  require i < machine.gears.size, j < machine.gears.size, i != j
+
+  spec a = machine.gears[i]
+  spec b = machine.gears[j]
+  claim span_squared(a.wheel, b.wheel) >= span_squared_with(0, a.wheel, b.wheel)
+  claim if can_touch(a.wheel, b.wheel) {
+    span_squared(a.wheel, b.wheel) <= span_squared_with(4, a.wheel, b.wheel)
+      and a.train == b.train
+      and a.spin != b.spin
+  }
 }
 
 // Each gear on the path meshes with the one before it.
