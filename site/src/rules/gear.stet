@@ -35,6 +35,8 @@ pub data Gear {
 
 // Returns a gear that turns against `neighbor`, with its teeth in the middle of that one's gaps.
 pub fn Gear.driven_by(neighbor: Gear, wheel: Wheel) -> Gear {
+  claim result.wheel == wheel and result.spin != neighbor.spin and mistiming(neighbor, result) == 0
+
   phase = (ideal_phase_sum(neighbor.wheel, wheel) - neighbor.phase).floor_mod(ticks_per_tooth)
   Gear { wheel, spin: neighbor.spin.opposite(), phase }
 }

@@ -1,6 +1,6 @@
 // The brief's rules in its own terms. Each is proved of every Machine, and none of this is built.
 // The laws measure for themselves, in plain numbers, so that a slip in wheel.stet can't bend them.
-import ./machine { Machine }
+import ./machine { Machine, closes_loop }
 import ./wheel { Wheel, are_meshed }
 
 // The square of the distance between two axles.
@@ -71,6 +71,23 @@ pub proof fn gears_that_touch_drive_each_other(machine: Machine, i: Size, j: Siz
       and a.train == b.train
       and a.spin != b.spin
   }
+}
+
+// Only an overlap or a loop gets a wheel refused, so a line can always go on, branch, or link
+// trains.
+pub proof fn a_wheel_that_closes_no_loop_is_accepted(machine: Machine, wheel: Wheel) {
+  require every gear in machine.gears {
+    span_squared(gear.wheel, wheel) >= span_squared_with(2 * 36 + 40, gear.wheel, wheel)
+      or are_meshed(gear.wheel, wheel)
+  }
+
+  require every later in 0..machine.gears.size {
+    every earlier in 0..later {
+      not closes_loop(wheel, machine.gears[earlier], machine.gears[later])
+    }
+  }
+
+  claim machine.plus_wheel(wheel) succeeds
 }
 
 // Each gear on the path meshes with the one before it.

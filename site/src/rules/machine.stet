@@ -1,6 +1,6 @@
 // A machine is a set of gears that can all turn. This file keeps the page's rules: other code only
 // proposes gears, and `plus` decides.
-import ./gear { Gear, mistiming, teeth_fit, ticks_per_tooth }
+import ./gear { Gear, mistiming, play, teeth_fit, ticks_per_tooth }
 import ./sheet { Point }
 import ./wheel { Wheel, are_apart, are_meshed }
 
@@ -9,6 +9,8 @@ pub type Refusal = overlap | odd_loop | clashing_teeth
 pub type Machine { pub readonly gears: List<Gear> }
   // Any two gears either have paper between them, or drive each other.
   claim all_get_along(@gears)
+  // The number that the next train will get is free.
+  claim every gear in @gears { gear.train < @gears.size }
 
 spec fn all_get_along(gears: [Gear]) -> Bool {
   every later in 0..gears.size {
@@ -24,6 +26,45 @@ spec fn get_along(a: Gear, b: Gear) -> Bool {
       and teeth_fit(a, b))
 }
 
+// Whether a gear is as it was, but perhaps for the number of its train.
+pub spec fn is_unmoved(before: Gear, after: Gear) -> Bool {
+  after.wheel == before.wheel and after.spin == before.spin and after.phase == before.phase
+}
+
+// Whether a new wheel would mesh with both of these, and so close a loop through their train.
+pub spec fn closes_loop(wheel: Wheel, a: Gear, b: Gear) -> Bool {
+  a.train == b.train and are_meshed(a.wheel, wheel) and are_meshed(b.wheel, wheel)
+}
+
+// Whether a gear's teeth would miss those of `second`, once they've been fitted to those of
+// `first`.
+pub spec fn would_clash(gear: Gear, first: Gear, second: Gear) -> Bool {
+  if teeth_fit(first, gear) { return not teeth_fit(second, gear) }
+  error = (mistiming(second, gear) - mistiming(first, gear)).floor_mod(ticks_per_tooth)
+  play < error < ticks_per_tooth - play
+}
+
+// Whether the reason for refusing a gear is true.
+pub spec fn is_fair(refusal: Refusal, gears: [Gear], gear: Gear) -> Bool {
+  match refusal {
+    :overlap => any other in gears {
+      not are_apart(other.wheel, gear.wheel) and not are_meshed(other.wheel, gear.wheel)
+    }
+    :odd_loop => any later in 0..gears.size {
+      any earlier in 0..later {
+        closes_loop(gear.wheel, gears[earlier], gears[later])
+          and gears[earlier].spin != gears[later].spin
+      }
+    }
+    :clashing_teeth => any later in 0..gears.size {
+      any earlier in 0..later {
+        closes_loop(gear.wheel, gears[earlier], gears[later])
+          and would_clash(gear, gears[earlier], gears[later])
+      }
+    }
+  }
+}
+
 pub fn Machine.new() -> Machine { Machine { gears: [] } }
 
 pub fn Machine.of(gears: [Gear]) -> Machine {
@@ -36,7 +77,7 @@ pub fn Machine.of(gears: [Gear]) -> Machine {
 // Each train that the gear meshes with is brought into step with it.
 pub fn Machine.plus(self, gear: Gear) -> Machine {
   claim if succeeds {
-    result.gears.size == @gears.size + 1 and result.gears[@gears.size].wheel == gear.wheel
+    result.gears.size == @gears.size + 1 and is_unmoved(gear, result.gears[@gears.size])
   }
 
   claim if succeeds {
@@ -44,6 +85,16 @@ pub fn Machine.plus(self, gear: Gear) -> Machine {
   }
 
   claim if (every other in @gears { are_apart(other.wheel, gear.wheel) }) { succeeds }
+  claim if fails refusal { is_fair(refusal, @gears, gear) }
+
+  // A train that the gear doesn't mesh with is left alone.
+  claim if succeeds {
+    every i, before in @gears {
+      result.gears[i] == before or any other in @gears {
+        other.train == before.train and are_meshed(other.wheel, gear.wheel)
+      }
+    }
+  }
 
   // A train is numbered after its newest gear.
   added = Gear { ..gear, train: @gears.size }
@@ -53,6 +104,7 @@ pub fn Machine.plus(self, gear: Gear) -> Machine {
     invariant every k in 0..gears.size { gears[k].wheel == @gears[k].wheel }
     invariant all_get_along(gears)
     invariant every k in 0..i { get_along(gears[k], added) }
+    invariant every k in 0..gears.size { gears[k] == in_step(@gears[k], @gears, i, added) }
 
     other = gears[i]
     if are_apart(other.wheel, added.wheel) { continue }
@@ -66,6 +118,31 @@ pub fn Machine.plus(self, gear: Gear) -> Machine {
 
   gears.push(added)
   Machine { gears }
+}
+
+// The first of the oldest `count` gears that's in this train and meshes with the wheel.
+spec fn first_contact(gears: [Gear], count: Int, train: Size, wheel: Wheel) -> Int? {
+  require 0 <= count <= gears.size
+  claim if result is some(i) {
+    0 <= i < count and gears[i].train == train and are_meshed(gears[i].wheel, wheel)
+  } else {
+    every i in 0..count {
+      gears[i].train != train or not are_meshed(gears[i].wheel, wheel)
+    }
+  }
+
+  if count == 0 { return none }
+  if first_contact(gears, count - 1, train, wheel) is some(i) { return i }
+  last = gears[count - 1]
+  if last.train == train and are_meshed(last.wheel, wheel) { count - 1 } else { none }
+}
+
+// What has become of `gear` once `added` has been fitted to the oldest `count` gears.
+spec fn in_step(gear: Gear, gears: [Gear], count: Int, added: Gear) -> Gear {
+  require 0 <= count <= gears.size
+
+  contact = first_contact(gears, count, gear.train, added.wheel) else return gear
+  joined(gear, gears[contact], added)
 }
 
 // What becomes of `gear` when the whole train of `contact` is turned until that fits `added`.
