@@ -19,11 +19,19 @@ spec fn all_get_along(gears: [Gear]) -> Bool {
 }
 
 spec fn get_along(a: Gear, b: Gear) -> Bool {
+  are_compatible(a, b) and (are_apart(a.wheel, b.wheel) or a.train == b.train)
+}
+
+// Whether two gears can be in one machine just as they are.
+pub spec fn are_compatible(a: Gear, b: Gear) -> Bool {
   are_apart(a.wheel, b.wheel)
-    or (are_meshed(a.wheel, b.wheel)
-      and a.train == b.train
-      and a.spin != b.spin
-      and teeth_fit(a, b))
+    or (are_meshed(a.wheel, b.wheel) and a.spin != b.spin and teeth_fit(a, b))
+}
+
+pub spec fn all_compatible(gears: [Gear]) -> Bool {
+  every later in 0..gears.size {
+    every earlier in 0..later { are_compatible(gears[earlier], gears[later]) }
+  }
 }
 
 // Whether a gear is as it was, but perhaps for the number of its train.
@@ -68,14 +76,29 @@ pub spec fn is_fair(refusal: Refusal, gears: [Gear], gear: Gear) -> Bool {
 pub fn Machine.new() -> Machine { Machine { gears: [] } }
 
 pub fn Machine.of(gears: [Gear]) -> Machine {
+  claim never panics
+  claim if succeeds { result.gears.size == gears.size }
+  claim if all_compatible(gears) {
+    succeeds and every i, gear in gears { is_unmoved(gear, result.gears[i]) }
+  }
+
   var machine = Machine()
-  for gear in gears { machine = machine.plus(gear) }
+  for count, gear in gears {
+    invariant machine.gears.size == count
+    invariant if all_compatible(gears) {
+      every i in 0..count { is_unmoved(gears[i], machine.gears[i]) }
+    }
+
+    machine = machine.plus(gear)
+  }
+
   machine
 }
 
 // Returns the machine with one more gear, or fails if that would overlap another or jam a loop.
 // Each train that the gear meshes with is brought into step with it.
 pub fn Machine.plus(self, gear: Gear) -> Machine {
+  claim never panics
   claim if succeeds {
     result.gears.size == @gears.size + 1 and is_unmoved(gear, result.gears[@gears.size])
   }
@@ -86,6 +109,11 @@ pub fn Machine.plus(self, gear: Gear) -> Machine {
 
   claim if (every other in @gears { are_apart(other.wheel, gear.wheel) }) { succeeds }
   claim if fails refusal { is_fair(refusal, @gears, gear) }
+
+  // No gear is turned if the new one fits as it is.
+  claim if (every other in @gears { are_compatible(other, gear) }) {
+    succeeds and every i, before in @gears { is_unmoved(before, result.gears[i]) }
+  }
 
   // A train that the gear doesn't mesh with is left alone.
   claim if succeeds {
@@ -160,12 +188,19 @@ fn joined(gear: Gear, contact: Gear, added: Gear) -> Gear {
 
 // Like `plus`, but it times the new gear to the oldest one that it meshes with.
 pub fn Machine.plus_wheel(self, wheel: Wheel) -> Machine {
+  claim never panics
+
   neighbor = @gears.first_where(gear => are_meshed(gear.wheel, wheel))
   @plus(neighbor.map(found => Gear.driven_by(found, wheel)) else Gear { wheel })
 }
 
 pub fn Machine.without(self, index: Size) -> Machine {
-  require index < @gears.size
+  proved require index < @gears.size
+  claim never panics
+  claim result.gears.size == @gears.size - 1
+  claim every i, after in result.gears {
+    is_unmoved(@gears[if i < index { i } else { i + 1 }], after)
+  }
 
   var gears = copy @gears
   _ = gears.remove(index)
