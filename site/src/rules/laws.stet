@@ -1,5 +1,6 @@
 // The brief's rules in its own terms. Each is proved of every Machine, and none of this is built.
 // The laws measure for themselves, in plain numbers, so that a slip in wheel.stet can't bend them.
+import ./linkage { Chain, are_linked, is_chain, leads }
 import ./machine { Machine, closes_loop }
 import ./wheel { Wheel, are_meshed }
 
@@ -90,24 +91,31 @@ pub proof fn a_wheel_that_closes_no_loop_is_accepted(machine: Machine, wheel: Wh
   claim machine.plus_wheel(wheel) succeeds
 }
 
-// Each gear on the path meshes with the one before it.
-pub spec fn is_chain(machine: Machine, path: [Size]) -> Bool {
-  (every index in path { index < machine.gears.size }) and every step in 1..path.size {
-    are_meshed(machine.gears[path[step - 1]].wheel, machine.gears[path[step]].wheel)
+// So a gear is in the driven train just when a chain of meshes leads to it from the driven gear.
+pub proof fn a_train_is_the_gears_that_meshes_join(machine: Machine, i: Size, j: Size) {
+  require i < machine.gears.size, j < machine.gears.size
+  claim (machine.gears[i].train == machine.gears[j].train) == are_linked(machine.gears, i, j)
+
+  prove every chain: Chain {
+    if leads(machine.gears, chain, i, j) { machine.gears[i].train == machine.gears[j].train }
+  } by {
+    follow_chain(machine, chain.path, chain.path.size - 1)
   }
 }
 
 // A chain that comes back to its first gear has passed an even number of gears.
-pub proof fn every_loop_is_even(machine: Machine, path: [Size]) {
-  require is_chain(machine, path), path.size > 0, path[0] == path[path.size - 1]
+pub proof fn every_loop_is_even(machine: Machine, path: [Int]) {
+  require is_chain(machine.gears, path), path.size > 0, path[0] == path[path.size - 1]
   claim (path.size - 1) % 2 == 0
 
-  spins_alternate(machine, path, path.size - 1)
+  follow_chain(machine, path, path.size - 1)
 }
 
-proof fn spins_alternate(machine: Machine, path: [Size], step: Size) {
-  require is_chain(machine, path), step < path.size
+// Along a chain, the train stays the same and the spins alternate.
+proof fn follow_chain(machine: Machine, path: [Int], step: Int) {
+  require is_chain(machine.gears, path), 0 <= step < path.size
+  claim machine.gears[path[step]].train == machine.gears[path[0]].train
   claim (machine.gears[path[step]].spin == machine.gears[path[0]].spin) == (step % 2 == 0)
 
-  if step > 0 { spins_alternate(machine, path, step - 1) }
+  if step > 0 { follow_chain(machine, path, step - 1) }
 }

@@ -1,6 +1,7 @@
 // A machine is a set of gears that can all turn. This file keeps the page's rules: other code only
 // proposes gears, and `plus` decides.
 import ./gear { Gear, mistiming, play, teeth_fit, ticks_per_tooth }
+import ./linkage { merged_trains_are_linked, trains_are_linked }
 import ./sheet { Point }
 import ./wheel { Wheel, are_apart, are_meshed }
 
@@ -9,6 +10,8 @@ pub type Refusal = overlap | odd_loop | clashing_teeth
 pub type Machine { pub readonly gears: List<Gear> }
   // Any two gears either have paper between them, or drive each other.
   claim all_get_along(@gears)
+  // Gears share a number only if a chain of meshes joins them.
+  claim trains_are_linked(@gears)
   // The number that the next train will get is free.
   claim every gear in @gears { gear.train < @gears.size }
 
@@ -145,6 +148,7 @@ pub fn Machine.plus(self, gear: Gear) -> Machine {
   }
 
   gears.push(added)
+  proof merged_trains_are_linked(@gears, gears)
   Machine { gears }
 }
 

@@ -1,0 +1,132 @@
+// What it means for one gear to drive another through a chain of meshes. None of this is built.
+import ./gear { Gear }
+import ./wheel { are_meshed }
+
+// Each gear on the path meshes with the one before it.
+pub spec fn is_chain(gears: [Gear], path: [Int]) -> Bool {
+  (every index in path { 0 <= index < gears.size }) and every step in 1..path.size {
+    are_meshed(gears[path[step - 1]].wheel, gears[path[step]].wheel)
+  }
+}
+
+pub spec data Chain { path: [Int] }
+
+pub spec fn leads(gears: [Gear], chain: Chain, from: Int, to: Int) -> Bool {
+  is_chain(gears, chain.path)
+    and chain.path.size > 0
+    and chain.path[0] == from
+    and chain.path[chain.path.size - 1] == to
+}
+
+pub spec fn are_linked(gears: [Gear], from: Int, to: Int) -> Bool {
+  opaque
+
+  any chain: Chain { leads(gears, chain, from, to) }
+}
+
+pub spec fn trains_are_linked(gears: [Gear]) -> Bool {
+  every i, a in gears {
+    every j, b in gears { a.train != b.train or are_linked(gears, i, j) }
+  }
+}
+
+// `after` has the wheels of `before`, and one more.
+pub spec fn has_grown(before: [Gear], after: [Gear]) -> Bool {
+  after.size == before.size + 1 and every i, gear in before { after[i].wheel == gear.wheel }
+}
+
+// Trains stay linked if the only ones that get the newest gear's number are those that it meshes
+// with.
+pub proof fn merged_trains_are_linked(before: [Gear], after: [Gear]) {
+  require trains_are_linked(before), has_grown(before, after)
+  require every i, gear in before {
+    if after[i].train == after[before.size].train {
+      any other in before {
+        other.train == gear.train and are_meshed(other.wheel, after[before.size].wheel)
+      }
+    } else {
+      after[i].train == gear.train
+    }
+  }
+
+  claim trains_are_linked(after)
+
+  spec newest = before.size
+  prove every i in 0..newest {
+    every j in 0..newest {
+      if before[i].train == before[j].train { are_linked(after, i, j) }
+    }
+  } by {
+    links_last(before, after, i, j)
+  }
+
+  // A gear reaches the newest by way of the one in its train that meshes with that.
+  prove every i in 0..newest {
+    every contact in 0..newest {
+      if before[i].train == before[contact].train
+          and are_meshed(after[contact].wheel, after[newest].wheel) {
+        are_linked(after, i, newest) and are_linked(after, newest, i)
+      }
+    }
+  } by {
+    a_mesh_links(after, contact, newest)
+    a_mesh_links(after, newest, contact)
+    links_join(after, i, contact, newest)
+    links_join(after, newest, contact, i)
+  }
+
+  linked_to_itself(after, newest)
+  prove every i in 0..after.size {
+    if after[i].train == after[newest].train {
+      are_linked(after, i, newest) and are_linked(after, newest, i)
+    }
+  }
+
+  prove every i in 0..after.size {
+    every j in 0..after.size {
+      if after[i].train == after[newest].train and after[j].train == after[newest].train {
+        are_linked(after, i, j)
+      }
+    }
+  } by {
+    links_join(after, i, newest, j)
+  }
+}
+
+proof fn linked_to_itself(gears: [Gear], i: Int) {
+  require 0 <= i < gears.size
+  claim are_linked(gears, i, i)
+
+  prove leads(gears, Chain { path: [i] }, i, i)
+}
+
+proof fn a_mesh_links(gears: [Gear], i: Int, j: Int) {
+  require 0 <= i < gears.size, 0 <= j < gears.size, are_meshed(gears[i].wheel, gears[j].wheel)
+  claim are_linked(gears, i, j)
+
+  prove leads(gears, Chain { path: [i, j] }, i, j)
+}
+
+proof fn links_join(gears: [Gear], from: Int, via: Int, to: Int) {
+  require are_linked(gears, from, via), are_linked(gears, via, to)
+  claim are_linked(gears, from, to)
+
+  prove every first: Chain {
+    every second: Chain {
+      if leads(gears, first, from, via) and leads(gears, second, via, to) {
+        are_linked(gears, from, to)
+      }
+    }
+  } by {
+    prove leads(gears, Chain { path: first.path + second.path[1..] }, from, to)
+  }
+}
+
+proof fn links_last(before: [Gear], after: [Gear], from: Int, to: Int) {
+  require has_grown(before, after), are_linked(before, from, to)
+  claim are_linked(after, from, to)
+
+  prove every chain: Chain {
+    if leads(before, chain, from, to) { leads(after, chain, from, to) }
+  }
+}
