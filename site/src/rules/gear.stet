@@ -1,7 +1,7 @@
 // A gear is a wheel that has a direction, and whose teeth are timed to fit its neighbors'.
 import math { tau }
 import ./sheet
-import ./wheel { Wheel }
+import ./wheel { Teeth, Wheel }
 
 // Turning is counted in ticks, which are whole thousandths of a tooth, so no gear ever drifts.
 pub const ticks_per_tooth = 1000
@@ -64,6 +64,13 @@ pub fn Gear.ticks_per_turn(self) -> Int { @wheel.teeth * ticks_per_tooth }
 // How far clockwise the gear has turned, in ticks, once its train has moved forward by `travel`.
 pub fn Gear.ticks(self, travel: Int) -> Int { @phase + @spin.signed(travel) }
 
+// Whether an angle is that many thousandths of a tooth, give or take whole turns and rounding.
+pub spec fn is_angle_of(degrees: F64, ticks: Int, teeth: Teeth) -> Bool {
+  (degrees * F64(teeth) - 0.36 * F64(ticks.floor_mod(1000 * teeth))).abs() <= 1e-9
+}
+
 pub fn Gear.degrees(self, travel: Int) -> F64 {
+  claim is_angle_of(result, @ticks(travel), @wheel.teeth)
+
   360.0 * F64(@ticks(travel).floor_mod(@ticks_per_turn())) / F64(@ticks_per_turn())
 }

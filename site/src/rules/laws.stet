@@ -1,7 +1,8 @@
 // The brief's rules in its own terms. Each is proved of every Machine, and none of this is built.
 // The laws measure for themselves, in plain numbers, so that a slip in wheel.stet can't bend them.
 import ./linkage { Chain, are_linked, is_chain, leads }
-import ./machine { Machine, closes_loop }
+import ./machine { Machine, closes_loop, is_unmoved }
+import ./motion { Motion, goes_on }
 import ./wheel { Wheel, are_meshed }
 
 // The square of the distance between two axles.
@@ -25,26 +26,25 @@ pub proof fn a_mesh_is_pitch_circles_that_touch(a: Wheel, b: Wheel) {
     == (span_squared_with(0, a, b) <= span_squared(a, b) <= span_squared_with(4, a, b))
 }
 
-// `earlier` and `later` give how far each train has moved at two moments. In between, a gear makes
-// `ticks / (1000 × teeth)` turns, so equal and opposite ticks are turns in the inverse ratio of the
-// tooth counts, with no rounding.
+// `earlier` and `later` are any two moments, whatever the motor, a hand or an undo has done. In
+// between, a gear makes `ticks / (1000 × teeth)` turns, so equal and opposite ticks are turns in
+// the inverse ratio of the tooth counts, with no rounding.
 pub proof fn meshed_gears_turn_oppositely_at_the_ratio_of_their_teeth(
   machine: Machine,
   i: Size,
   j: Size,
-  earlier: [i32],
-  later: [i32],
+  earlier: Motion,
+  later: Motion,
 ) {
   require i < machine.gears.size, j < machine.gears.size
-  require every gear in machine.gears { gear.train < earlier.size and gear.train < later.size }
 
   spec a = machine.gears[i]
   spec b = machine.gears[j]
-  spec a_moved = a.ticks(later[a.train]) - a.ticks(earlier[a.train])
-  spec b_moved = b.ticks(later[b.train]) - b.ticks(earlier[b.train])
+  spec a_moved = later.turned(a) - earlier.turned(a)
+  spec b_moved = later.turned(b) - earlier.turned(b)
   claim if are_meshed(a.wheel, b.wheel) { a_moved == -b_moved }
   claim a.ticks_per_turn() * b.wheel.teeth == b.ticks_per_turn() * a.wheel.teeth
-  claim (a_moved == 0) == (later[a.train] == earlier[a.train])
+  claim (a_moved == 0) == (later.travel(a) == earlier.travel(a))
 }
 
 pub proof fn unmeshed_gears_never_overlap(machine: Machine, i: Size, j: Size) {
@@ -118,4 +118,79 @@ proof fn follow_chain(machine: Machine, path: [Int], step: Int) {
   claim (machine.gears[path[step]].spin == machine.gears[path[0]].spin) == (step % 2 == 0)
 
   if step > 0 { follow_chain(machine, path, step - 1) }
+}
+
+// `Machine.without` says this of what it leaves, however many times it's called.
+pub spec fn is_part_of(part: Machine, whole: Machine) -> Bool {
+  every gear in part.gears {
+    any former in whole.gears { is_unmoved(former, gear) }
+  }
+}
+
+// Every gear that's left is at the angle that it had, even if its train has been cut in two.
+pub proof fn erasing_jolts_no_gear(
+  before: Machine,
+  after: Machine,
+  motion: Motion,
+  i: Size,
+  was: Size,
+) {
+  require is_part_of(after, before)
+  require i < after.gears.size,
+    was < before.gears.size,
+    after.gears[i].wheel == before.gears[was].wheel
+  claim if motion.carried(before, after) returns carried {
+    carried.turned(after.gears[i]) == motion.turned(before.gears[was])
+  }
+
+  prove every j in 0..after.gears.size {
+    every chain: Chain {
+      if leads(after.gears, chain, i, j) {
+        were_one_train(before, after.gears[i].wheel, after.gears[j].wheel)
+      }
+    }
+  } by {
+    follow_old_chain(before, after, chain.path, chain.path.size - 1)
+  }
+
+  prove every j in 0..after.gears.size {
+    if after.gears[i].train == after.gears[j].train {
+      were_one_train(before, after.gears[i].wheel, after.gears[j].wheel)
+    }
+  } by {
+    a_train_is_the_gears_that_meshes_join(after, i, j)
+  }
+
+  prove every gear in after.gears {
+    every former in before.gears {
+      if former.wheel == gear.wheel { is_unmoved(former, gear) }
+    }
+  }
+
+  prove if motion.carried(before, after) returns carried {
+    every gear in after.gears {
+      if gear.train == after.gears[i].train and goes_on(gear, carried, before, motion) {
+        carried.travel(gear) == motion.travel(before.gears[was])
+      }
+    }
+  }
+
+  prove if motion.carried(before, after) returns carried {
+    carried.travel(after.gears[i]) == motion.travel(before.gears[was])
+  }
+}
+
+spec fn were_one_train(before: Machine, a: Wheel, b: Wheel) -> Bool {
+  every first in before.gears {
+    every second in before.gears {
+      if first.wheel == a and second.wheel == b { first.train == second.train }
+    }
+  }
+}
+
+proof fn follow_old_chain(before: Machine, after: Machine, path: [Int], step: Int) {
+  require is_part_of(after, before), is_chain(after.gears, path), 0 <= step < path.size
+  claim were_one_train(before, after.gears[path[0]].wheel, after.gears[path[step]].wheel)
+
+  if step > 0 { follow_old_chain(before, after, path, step - 1) }
 }

@@ -1,5 +1,5 @@
 // How far each train has moved. A train has one position, so its gears can't get out of step.
-import ./gear { Gear }
+import ./gear { Gear, is_angle_of }
 import ./machine { Machine }
 
 // The motor's speed, in ticks a second.
@@ -19,19 +19,47 @@ pub fn Motion.new() -> Motion { Motion { trains: Map() } }
 
 pub fn Motion.travel(self, gear: Gear) -> Int { @trains.get(gear.train)?.travel else 0 }
 
+// How many ticks clockwise a gear has turned. The laws are about this, and it can't overflow.
+pub spec fn Motion.turned(self, gear: Gear) -> Int {
+  if gear.spin == :clockwise { gear.phase + @travel(gear) } else { gear.phase - @travel(gear) }
+}
+
+fn Motion.ticks(self, gear: Gear) -> Int { gear.ticks(@travel(gear)) }
+
+// The angle at which a gear is drawn.
+pub fn Motion.degrees(self, gear: Gear) -> F64 {
+  claim is_angle_of(result, @turned(gear), gear.wheel.teeth)
+
+  gear.degrees(@travel(gear))
+}
+
+pub spec fn Motion.is_at_rest(self, gear: Gear) -> Bool {
+  (@trains.get(gear.train)?.speed else 0.0) == 0.0
+}
+
 // The motor turns its gear clockwise. The train of the gear that's `held` moves only by hand.
 pub fn Motion.advance(edit self, seconds: F64, driven: Gear?, held: Gear?) {
+  claim if held is some(gear) { @turned(gear) == old @turned(gear) }
+
+  // Nothing but the motor can start a train.
+  claim every gear: Gear {
+    if driven?.train != gear.train and old @is_at_rest(gear) {
+      @is_at_rest(gear) and @turned(gear) == old @turned(gear)
+    }
+  }
+
   if driven is some(gear) and not @trains.has(gear.train) { @trains[gear.train] = Train {} }
   for number, edit train in @trains {
-    if held?.train == number {
-      train.speed *= glide.pow(8.0 * seconds)
-      continue
-    }
-
     wanted = if driven is some(gear) and gear.train == number {
       gear.spin.signed(cruise)
     } else {
       0
+    }
+
+    if wanted == 0 and train.speed == 0.0 { continue }
+    if held?.train == number {
+      train.speed *= glide.pow(8.0 * seconds)
+      continue
     }
 
     train.speed = F64(wanted) + (train.speed - F64(wanted)) * glide.pow(seconds)
@@ -42,20 +70,54 @@ pub fn Motion.advance(edit self, seconds: F64, driven: Gear?, held: Gear?) {
 
 // Turns a gear clockwise by hand. Quick pushes add up to a speed, which it keeps when it's let go.
 pub fn Motion.push(edit self, gear: Gear, ticks: Int) {
+  claim @turned(gear) == old @turned(gear) + ticks
+  claim every other: Gear {
+    if other.train != gear.train {
+      @turned(other) == old @turned(other) and @is_at_rest(other) == old @is_at_rest(other)
+    }
+  }
+
   edit train = @trains.get_or_insert(gear.train, Train {})
   train.travel += gear.spin.signed(ticks)
   train.speed += 10.0 * F64(gear.spin.signed(ticks))
 }
 
+// Whether `gear` is at the angle that it had before a change.
+pub spec fn goes_on(gear: Gear, motion: Motion, before: Machine, earlier: Motion) -> Bool {
+  any former in before.gears {
+    former.wheel == gear.wheel and motion.turned(gear) == earlier.turned(former)
+  }
+}
+
 // After a change to the machine, the oldest gear of each train goes on just as it was.
 pub fn Motion.carried(self, before: Machine, after: Machine) -> Motion {
+  claim every gear in after.gears {
+    if (any former in before.gears { former.wheel == gear.wheel }) {
+      any other in after.gears {
+        other.train == gear.train and goes_on(other, result, before, self)
+      }
+    }
+  }
+
   var trains = Map<Size, Train>()
-  for gear in after.gears {
+  for count, gear in after.gears {
+    invariant every i in 0..count {
+      if (any former in before.gears { former.wheel == after.gears[i].wheel }) {
+        trains.has(after.gears[i].train)
+      }
+    }
+
+    invariant every number, _ in trains {
+      any i in 0..count {
+        after.gears[i].train == number and goes_on(after.gears[i], Motion { trains }, before, self)
+      }
+    }
+
     if trains.has(gear.train) { continue }
     former = before.gears.first_where(other => other.wheel == gear.wheel) else continue
     speed = @trains.get(former.train)?.speed else 0.0
     trains[gear.train] = Train {
-      travel: gear.spin.signed(former.ticks(@travel(former)) - gear.phase),
+      travel: gear.spin.signed(@ticks(former) - gear.phase),
       speed: if former.spin == gear.spin { speed } else { -speed },
     }
   }

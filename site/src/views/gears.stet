@@ -34,7 +34,7 @@ view Cog(gear: Gear, is_doomed: Bool) {
     <path
       d={@outline}
       fill={shapes.metal(gear.wheel)}
-      transform="rotate({gear.degrees(drive.position.travel(gear)).to_fixed(2)})"
+      transform="rotate({drive.position.degrees(gear).to_fixed(2)})"
     />
     <circle r={shapes.hub_radius(gear.wheel.teeth)} fill={shapes.steel}/>
     <circle r="9" fill={shapes.ink}/>

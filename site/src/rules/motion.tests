@@ -1,0 +1,87 @@
+import ./gear { Spin }
+import ./wheel { Wheel }
+
+// Wheels of ten teeth, in a row. Those in neighboring places mesh.
+fn row(places: [Int]) -> Machine {
+  var machine = Machine()
+  for place in places {
+    machine = machine.plus_wheel(Wheel { x: 1000 + 440 * place, y: 1000, teeth: 10 })
+  }
+
+  machine
+}
+
+fn Motion.run(edit self, seconds: Int, driven: Gear? = none, held: Gear? = none) {
+  for _ in 0..50 * seconds { @advance(0.02, driven, held) }
+}
+
+// How many ticks clockwise each gear turns in the next second.
+fn Motion.rates(self, machine: Machine, driven: Gear? = none) -> List<Int> {
+  var later = copy self
+  later.run(1, driven: driven)
+  machine.gears.map(gear => later.ticks(gear) - @ticks(gear))
+}
+
+test "the motor turns its own gear clockwise at two and a half teeth a second, and no other train" {
+  machine = row([0, 1, 2, 5])
+  (driver, rates) = each((0, [2500, -2500, 2500, 0]), (1, [-2500, 2500, -2500, 0]))
+  var motion = Motion()
+  motion.run(5, driven: machine.gears[driver])
+  expect motion.rates(machine, driven: machine.gears[driver]) == rates
+}
+
+test "a train that loses its motor coasts, and stops within three seconds" {
+  machine = row([0, 1])
+  var motion = Motion()
+  motion.run(5, driven: machine.gears[0])
+  expect 1000 < motion.rates(machine)[0] < 1500
+  motion.run(3)
+  expect motion.rates(machine) == [0, 0]
+}
+
+test "a push turns a gear by just that much, and it runs on that way unless it's held first" {
+  machine = row([0, 1, 5])
+  var motion = Motion()
+  motion.push(machine.gears[1], 2500)
+
+  // The second gear begins half a tooth round, which is 18 degrees.
+  expect machine.gears.map(gear => motion.degrees(gear)) == [270.0, 108.0, 0.0]
+  expect motion.rates(machine)[1] > 2500
+  motion.run(1, held: machine.gears[1])
+  expect motion.degrees(machine.gears[1]) == 108.0 and motion.rates(machine) == [0, 0, 0]
+}
+
+test "when two moving trains are joined, the older goes on as it was and takes the other along" {
+  before = row(each([0, 1, 3, 4], [1, 0, 3, 4], [0, 1, 4, 3]))
+  var motion = Motion()
+  motion.push(before.gears[0], 1234)
+  motion.push(before.gears[2], -321)
+
+  // The new gear's spin is its own, so each of the trains may have to reverse.
+  link = Gear { wheel: Wheel { x: 1880, y: 1000, teeth: 10 }, spin: each(Spin.all), phase: 250 }
+  after = before.plus(link)
+  carried = motion.carried(before, after)
+  expect carried.ticks(after.gears[0]) == motion.ticks(before.gears[0])
+  expect carried.rates(after)[..2] == motion.rates(before)[..2]
+  expect carried.rates(after).all(rate => rate.abs() == motion.rates(before)[0])
+}
+
+test "when a train is cut in two, both parts keep their angles and their speed" {
+  before = row([0, 1, 2, 3, 4])
+  var motion = Motion()
+  motion.run(2, driven: before.gears[1])
+  after = before.without(2)
+  carried = motion.carried(before, after)
+  kept = [0, 1, 3, 4]
+  expect after.gears.map(gear => carried.ticks(gear))
+    == kept.map(i => motion.ticks(before.gears[i]))
+  expect carried.rates(after) == kept.map(i => motion.rates(before)[i])
+}
+
+test "a new train doesn't take over the motion of one that had its number" {
+  (before, after) = (row([0]), row([5]))
+  var motion = Motion()
+  motion.run(2, driven: before.gears[0])
+  carried = motion.carried(before, after)
+  expect carried.ticks(after.gears[0]) == 0 and carried.rates(after) == [0]
+}
