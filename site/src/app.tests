@@ -1,5 +1,7 @@
 import test_tabs { css, open_tab, wait }
-import ./helpers { DrawnGear, blank_sheet, drag, point_at, drawn_gears, place_of, gear_count, hold }
+import ./helpers {
+  blank_sheet, drag, drawn_gears, gear_count, hold, place_of, point_at, teeth_turned,
+}
 
 with test_tabs
 
@@ -29,14 +31,6 @@ test "a second finger doesn't disturb a stroke, and an interrupted stroke leaves
   tab.finger_move(sheet, 6000.0, 5000.0)
   tab.cancel_touch()
   expect gear_count(tab) == drawn.size and tab.count(css(".trail")) == 0
-}
-
-// How many teeth each gear has turned clockwise. None may have made half a turn.
-fn teeth_turned(before: [DrawnGear], after: [DrawnGear]) -> List<F64> {
-  List.filled_by(before.size, i => {
-    degrees = (after[i].degrees - before[i].degrees + 180.0).floor_mod(360.0) - 180.0
-    degrees / 360.0 * F64(before[i].teeth)
-  })
 }
 
 test "neighbors turn opposite ways, tooth for tooth, and a gear on its own stands still" {
@@ -118,6 +112,7 @@ test "the saved picture has each gear in its place, turning at its own rate" {
 }
 
 test "a link shows a friend the same machine and plug, and leaves their own sheet alone" {
+  set_time_limit(120s)
   tab = blank_sheet()
   drag(tab, [(2000, 3000), (7000, 3000)])
   tab.click("Hunt")

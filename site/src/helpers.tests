@@ -1,5 +1,7 @@
 // Steps and questions that the page's tests share. They go only by what the page has drawn.
-import test_tabs { BrowserTab, css, open_tab }
+import test_tabs { BrowserTab, css, open_tab, wait }
+import ./art/shapes
+import ./rules/sheet
 
 pub fn blank_sheet(browser: Str = "tab") -> BrowserTab {
   tab = open_tab("/", browser: browser)
@@ -43,11 +45,71 @@ pub fn gear_count(tab: BrowserTab) -> Int { tab.count(css(".gear")) }
 pub fn drawn_gears(tab: BrowserTab) -> List<DrawnGear> {
   List.filled_by(gear_count(tab), i => {
     selector = ".gear:nth-child({i + 1})"
-    teeth = tab.attribute(css(selector), "data-teeth") else ""
+    label = tab.attribute(css(selector), "data-teeth") else ""
+    teeth = label.to_int() else panic("it has no teeth")
+    expect tab.attribute(css("{selector} > path"), "d") == shapes.body(teeth)
     DrawnGear {
       place: place_of(tab, selector),
-      teeth: teeth.to_int() else panic("it has no teeth"),
+      teeth,
       degrees: transform_of(tab, "{selector} > path")[0],
     }
+  })
+}
+
+// How many teeth each gear has turned clockwise. None may have made half a turn.
+pub fn teeth_turned(before: [DrawnGear], after: [DrawnGear]) -> List<F64> {
+  List.filled_by(before.size, i => {
+    degrees = (after[i].degrees - before[i].degrees + 180.0).floor_mod(360.0) - 180.0
+    degrees / 360.0 * F64(before[i].teeth)
+  })
+}
+
+// The pairs of gears whose teeth reach each other.
+pub fn contacts(gears: [DrawnGear]) -> List<(Int, Int)> {
+  var found = List<(Int, Int)>()
+  for j, b in gears {
+    for i, a in gears[..j] {
+      span = F64(b.place.0 - a.place.0).hypot(F64(b.place.1 - a.place.1))
+      if span <= F64(22 * (a.teeth + b.teeth) + 2 * 36) { found.push((i, j)) }
+    }
+  }
+
+  found
+}
+
+// How many teeth there are from a gear's first, clockwise to where it faces another.
+fn teeth_to_contact(gear: DrawnGear, other: DrawnGear) -> F64 {
+  bearing = F64(other.place.1 - gear.place.1).atan2(F64(other.place.0 - gear.place.0))
+  (bearing.to_degrees() - gear.degrees) / 360.0 * F64(gear.teeth)
+}
+
+// The contacts where a tooth misses its gap by more than the play of 0.04 teeth, and some rounding.
+pub fn clashes(gears: [DrawnGear]) -> List<(Int, Int)> {
+  contacts(gears).filter(((i, j)) => {
+    sum = teeth_to_contact(gears[i], gears[j]) + teeth_to_contact(gears[j], gears[i])
+    not sum.floor_mod(1.0).is_near(0.5, 0.042)
+  })
+}
+
+// Expects every contact to fit at both moments, and its gears to have turned against each other
+// tooth for tooth. Returns how many teeth each gear has turned.
+pub fn turned_in_step(before: [DrawnGear], after: [DrawnGear]) -> List<F64> {
+  expect clashes(before) == [] and clashes(after) == []
+  turned = teeth_turned(before, after)
+  for (i, j) in contacts(before) { expect turned[i].is_near(-turned[j], 0.002) }
+  turned
+}
+
+// Watches the machine for a fifth of a second, in which the motor can turn half a tooth.
+pub fn watch(tab: BrowserTab) -> List<F64> {
+  before = drawn_gears(tab)
+  wait(200ms)
+  turned_in_step(before, drawn_gears(tab))
+}
+
+pub fn circle(x: Int, y: Int, radius: Int) -> List<(Int, Int)> {
+  List.filled_by(49, step => {
+    offset = sheet.polar(F64(radius), F64(step) * 7.5.to_radians())
+    (x + offset.x.round().to_int_clamped(), y + offset.y.round().to_int_clamped())
   })
 }

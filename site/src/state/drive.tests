@@ -1,0 +1,86 @@
+// Reads the angles of moving gears back from the page.
+import test_tabs { BrowserTab, css, wait }
+import ../helpers {
+  DrawnGear, blank_sheet, circle, contacts, drag, drawn_gears, teeth_turned, watch,
+}
+
+with test_tabs
+
+test "every gear of a loop turns in step with both of its neighbors" {
+  set_time_limit(120s)
+  tab = blank_sheet()
+  tab.set_frame_rate(20)
+  drag(tab, circle(6000, 3600, 1500))
+  gears = drawn_gears(tab)
+  expect gears.size % 2 == 0 and contacts(gears).size == gears.size
+  wait(1s)
+  expect watch(tab).all(teeth => teeth.abs() > 0.35)
+}
+
+// The motor drives the left line, and the right one coasts more slowly after a push by hand.
+fn two_moving_lines() -> BrowserTab {
+  tab = blank_sheet()
+  tab.set_frame_rate(20)
+  drag(tab, [(1000, 3000), (4000, 3000)])
+  drag(tab, [(8000, 3000), (11000, 3000)])
+  wait(1s)
+  tab.click("Turn")
+  drag(tab, [(8400, 3000), (8400, 3000 + each(-15, 15))])
+  tab.click("Draw")
+  wait(100ms)
+  tab
+}
+
+// The left line has the four oldest gears. Timing it to another train may skip one by a whole
+// tooth.
+fn is_oldest_train_unmoved(before: [DrawnGear], after: [DrawnGear]) -> Bool {
+  turned = teeth_turned(before[..4], after[..4])
+  turned[0] == 0.0 and turned.all(teeth => teeth.is_near(teeth.round(), 0.002))
+}
+
+test "two moving trains are in step as soon as they're joined, and each is after an undo and a redo" {
+  set_time_limit(120s)
+  tab = two_moving_lines()
+  apart = watch(tab)
+  expect apart.all(teeth => teeth.abs() > 0.05)
+  expect not apart[0].abs().is_near(apart[apart.size - 1].abs(), 0.05)
+
+  before = drawn_gears(tab)
+  drag(tab, [(4000, 3000), (8000, 3000)])
+  joined = drawn_gears(tab)
+  expect contacts(joined).size == joined.size - 1 and tab.count(css(".idle")) == 0
+  expect is_oldest_train_unmoved(before, joined)
+  expect watch(tab).all(teeth => teeth.abs() > 0.35)
+
+  running = drawn_gears(tab)
+  tab.click("Undo")
+  expect is_oldest_train_unmoved(running, drawn_gears(tab))
+  expect watch(tab).size == before.size
+
+  tab.click("Redo")
+  redone = watch(tab)
+  expect redone.size == joined.size and redone.all(teeth => teeth.abs() > 0.35)
+}
+
+test "a train that's cut in two doesn't jump, its far end stops, and an undo takes that along again" {
+  set_time_limit(120s)
+  tab = blank_sheet()
+  tab.set_frame_rate(20)
+  drag(tab, [(2000, 3000), (9000, 3000)])
+  tab.click("Wire")
+  drag(tab, [(2000, 3000)])
+  tab.click("Erase")
+  wait(1s)
+  whole = drawn_gears(tab)
+  drag(tab, [whole[3].place])
+  expect drawn_gears(tab) == whole[..3] + whole[4..]
+  expect watch(tab).all(teeth => teeth.abs() > 0.3)
+
+  wait(3s)
+  cut = watch(tab)
+  expect cut[..3].all(teeth => teeth.abs() > 0.45) and cut[3..].all(teeth => teeth == 0.0)
+
+  tab.click("Undo")
+  mended = watch(tab)
+  expect mended.size == whole.size and mended.all(teeth => teeth.abs() > 0.45)
+}
