@@ -15,6 +15,21 @@ test "a line is sketched while it's drawn, and fills with gears when the pen lif
   expect drawn_gears(tab).all(gear => (gear.place.1 - 3000).abs() <= 10)
 }
 
+test "a line near the edge gets gears, and a line that finds no room says so" {
+  tab = blank_sheet()
+  drag(tab, [(1000, 150), (11000, 150)])
+  count = gear_count(tab)
+  expect count >= 28 and tab.count(css(".idle")) == 0
+  expect tab.has_text(css(".message"), "Touch an old line to mesh with it.")
+
+  drag(tab, [(2000, 150), (9000, 150)])
+  expect gear_count(tab) == count
+  expect tab.is_visible("There's no room for another gear along that line.")
+  tab.click("Undo")
+  tab.click("Redo")
+  expect tab.has_text(css(".message"), "Touch an old line to mesh with it.")
+}
+
 test "a second finger doesn't disturb a stroke, and an interrupted stroke leaves nothing" {
   tab = blank_sheet()
   sheet = css("#sheet")

@@ -34,7 +34,7 @@ type Packer {
 }
 
 pub fn pack(take machine: Machine, trail: [Point]) -> Packed {
-  var packer = Packer { stroke: Stroke(trail), machine }
+  var packer = Packer { stroke: Stroke.for_gears(trail), machine }
   packer.walk()
   meetings = packer.meetings.filter(meeting => not is_filled_gap(meeting, packer.machine))
   Packed { machine: packer.machine, meetings }
@@ -43,7 +43,7 @@ pub fn pack(take machine: Machine, trail: [Point]) -> Packed {
 // Roughly the wheels that `pack` would add. It skips the slow search for joins, so that it can keep
 // up with a moving pen.
 pub fn sketch(machine: Machine, trail: [Point]) -> List<Wheel> {
-  var packer = Packer { stroke: Stroke(trail), machine, is_sketching: true }
+  var packer = Packer { stroke: Stroke.for_gears(trail), machine, is_sketching: true }
   packer.walk()
   packer.machine.gears[machine.gears.size..].map(gear => gear.wheel)
 }

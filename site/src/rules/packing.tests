@@ -9,6 +9,24 @@ fn drawn(trails: [List<Point>]) -> Packed {
 
 fn train_count(machine: Machine) -> Int { Set.of(machine.gears.map(gear => gear.train)).size }
 
+// How far the barest part of a line is from the nearest teeth. What's off the sheet doesn't count.
+fn farthest_from_gears(trail: [Point], machine: Machine) -> F64 {
+  var farthest = 0.0
+  for i, to in trail {
+    from = trail[max(i - 1, 0)]
+    steps = (distance(from, to) / 50.0).to_int_clamped() + 1
+    for step in 0..=steps {
+      point = from.mix(to, F64(step) / F64(steps))
+      if not (0.0 <= point.x <= 12000.0 and 0.0 <= point.y <= 7200.0) { continue }
+      var nearest = F64.infinity()
+      for gear in machine.gears { nearest = min(nearest, gear.wheel.distance_to(point)) }
+      farthest = max(farthest, nearest)
+    }
+  }
+
+  farthest
+}
+
 const across = lines([(1000, 3000), (11000, 3000)])
 
 test "a straight line fills from end to end with large gears that all mesh" {
@@ -35,8 +53,8 @@ test "a line that starts on a gear, or near one, meshes with it" {
 }
 
 test "a dot is one gear, and a line off the sheet is none" {
-  expect drawn([lines([(3000, 3000)])]).machine.gears.size == 1
-  expect drawn([lines([(-500, 100), (13000, 100)]), []]).machine.gears.is_empty()
+  expect drawn([lines([each((3000, 3000), (0, 0), (12000, 7200))])]).machine.gears.size == 1
+  expect drawn([lines([(-500, -100), (13000, -100)]), []]).machine.gears.is_empty()
 }
 
 test "tracing a line again adds nothing" {
@@ -140,4 +158,38 @@ test "any lines leave the old gears in place" (trails: [[(u8, u8); 3]; 3]) {
       == machine.gears.map(gear => gear.wheel)
     machine = after
   }
+}
+
+test "a line along the edge of the sheet is covered with gears that all mesh" {
+  inset = each(0, 1, 100, 150, 211, 212, 300)
+  trail = each(
+    lines([(1000, inset), (11000, inset)]),
+    lines([(11000, 7200 - inset), (1000, 7200 - inset)]),
+    lines([(inset, 500), (inset, 6700)]),
+    lines([(12000 - inset, 6700), (12000 - inset, 500)]),
+  )
+  machine = drawn([trail]).machine
+  expect train_count(machine) == 1 and farthest_from_gears(trail, machine) < 200.0
+  expect machine.gears.all(gear => Wheel.at(gear.wheel.center(), gear.wheel.teeth) is not none)
+}
+
+// As with a scribble, gears may cut a corner or stop short of an end, but by less than 500.
+test "any straight line on the sheet is covered by one train" (from: Wheel, to: Wheel) {
+  trail = [from.center(), to.center()]
+  machine = drawn([trail]).machine
+  expect train_count(machine) == 1 and farthest_from_gears(trail, machine) < 500.0
+}
+
+test "a line that goes round a corner of the sheet is one train" {
+  inset = each(0, 100, 211)
+  trail = lines([(inset, 3000), (inset, inset), (3000, inset)])
+  machine = drawn([trail]).machine
+  expect train_count(machine) == 1 and farthest_from_gears(trail, machine) < 500.0
+}
+
+test "a line that leaves the sheet and comes back has gears only where it's on the paper" {
+  trail = lines([(2000, 3000), (2000, -900), (8000, -900), (8000, 3000)])
+  machine = drawn([trail]).machine
+  expect train_count(machine) == 2 and farthest_from_gears(trail, machine) < 500.0
+  expect machine.gears.all(gear => gear.wheel.x == 2000 or gear.wheel.x == 8000)
 }

@@ -1,6 +1,6 @@
 // A stroke is a line that the pen drew, measured for how large a gear suits each part of it.
 import ./sheet { Point, distance }
-import ./wheel { Teeth, max_teeth, min_teeth, radius_per_tooth }
+import ./wheel { Teeth, clear_of_edge, max_teeth, min_teeth, radius_per_tooth }
 
 const spacing = 40.0
 
@@ -10,8 +10,15 @@ const most_bow = 0.12
 // `points` are evenly spaced, and `room` has the most teeth that suit the curve at each.
 pub type Stroke { pub readonly points: List<Point>, pub readonly room: List<Teeth> }
 
-pub fn Stroke.new(trail: [Point]) -> Stroke {
-  points = evenly_spaced(smoothed(evenly_spaced(trail)))
+pub fn Stroke.new(trail: [Point]) -> Stroke { measured(evenly_spaced(trail)) }
+
+// The line for gears to follow, which keeps clear of the edge where the pen didn't.
+pub fn Stroke.for_gears(trail: [Point]) -> Stroke {
+  measured(evenly_spaced(trail).map(clear_of_edge))
+}
+
+fn measured(rough: [Point]) -> Stroke {
+  points = evenly_spaced(smoothed(rough))
   room = List.filled_by(points.size, at => room_at(points, at))
   Stroke { points, room }
 }

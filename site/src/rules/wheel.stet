@@ -31,6 +31,14 @@ pub fn Wheel.at(center: Point, teeth: Teeth) -> Wheel? {
   if margin >= wheel.tip_radius() { wheel } else { none }
 }
 
+// Moves a point of the sheet in from the edge, just far enough for the smallest wheel to sit there.
+pub fn clear_of_edge(point: Point) -> Point {
+  corner = sheet.point(F64(sheet.width), F64(sheet.height))
+  if not (0.0 <= point.x <= corner.x and 0.0 <= point.y <= corner.y) { return point }
+  margin = F64(min_teeth * radius_per_tooth + tooth_reach)
+  sheet.point(point.x.clamp(margin, corner.x - margin), point.y.clamp(margin, corner.y - margin))
+}
+
 pub fn Wheel.center(self) -> Point { sheet.point(F64(@x), F64(@y)) }
 
 pub fn Wheel.pitch_radius(self) -> Int { @teeth * radius_per_tooth }

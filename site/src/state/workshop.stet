@@ -18,6 +18,9 @@ pub var invention = Invention(Machine(), new_seed())
 // What the latest stroke ran into.
 pub var meetings: List<Meeting> = []
 
+// Whether the latest stroke added no gear.
+pub var found_no_room = false
+
 pub var history = undo.History<Invention>.new(max_steps: 200)
 
 pub live machine = @invention.machine
@@ -57,6 +60,7 @@ fn show(next: Invention) {
   drive.carry(@machine, next.machine)
   @invention = next
   @meetings = []
+  @found_no_room = false
   hunt.plug_in()
 }
 
@@ -83,7 +87,9 @@ pub fn step_forward() {
 
 pub fn draw(trail: [Point]) {
   packed = packing.pack(@machine, trail)
+  count = @machine.gears.size
   change(@invention.rebuilt(packed.machine))
+  @found_no_room = packed.machine.gears.size == count
   @meetings = packed.meetings
 }
 

@@ -36,6 +36,8 @@ fn advice() -> Text {
 fn pen_advice() -> Text {
   if workshop.meetings.any(meeting => meeting is :gap(_)) {
     "No gears would fit and turn at the red mark, so there's a gap."
+  } else if workshop.found_no_room {
+    "There's no room for another gear along that line."
   } else if workshop.idle_count > 0 {
     "{workshop.idle_count.with_noun("gear is", "gears are")} standing still. Draw a line from there to a moving gear."
   } else if workshop.meetings.has(:recounted) {
