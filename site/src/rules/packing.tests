@@ -1,3 +1,4 @@
+import math
 import random
 import ./doodles { circle, curve, lines }
 
@@ -8,6 +9,32 @@ fn drawn(trails: [List<Point>]) -> Packed {
 }
 
 fn train_count(machine: Machine) -> Int { Set.of(machine.gears.map(gear => gear.train)).size }
+
+// Each mesh beyond those of a tree makes one loop.
+fn loop_count(machine: Machine) -> Int {
+  meshes = List.filled_by(machine.gears.size, i => machine.neighbors(i).size).sum() / 2
+  meshes - (machine.gears.size - train_count(machine))
+}
+
+fn marks(packed: Packed) -> List<Point> {
+  packed.meetings.filter_map(meeting => if meeting is :gap(middle) { middle } else { none })
+}
+
+// How much paper shows at a mark. It's none unless that's on bare paper, midway between two gears.
+fn width_at(mark: Point, machine: Machine) -> F64? {
+  if machine.gears.any(gear => gear.wheel.distance_to(mark) <= 0.0) { return none }
+  for i, a in machine.gears {
+    for b in machine.gears[..i] {
+      width = distance(a.wheel.center(), b.wheel.center())
+        - F64(22 * (a.wheel.teeth + b.wheel.teeth) + 2 * 36)
+      if [a, b].all(gear => gear.wheel.distance_to(mark).is_near(width / 2.0, 0.01)) {
+        return width
+      }
+    }
+  }
+
+  none
+}
 
 // How far the barest part of a line is from the nearest teeth. What's off the sheet doesn't count.
 fn farthest_from_gears(trail: [Point], machine: Machine) -> F64 {
@@ -115,6 +142,9 @@ test "scribbles are covered with gears, and most of their crossings mesh" {
       machine = packed.machine
       meetings.extend(packed.meetings)
       expect trail.all(point => not machine.gears_near(point, 500.0).is_empty())
+      for mark in marks(packed) {
+        expect width_at(mark, machine) is some(width) and width >= 40.0
+      }
     }
   }
 
@@ -137,15 +167,49 @@ test "a loop that's too tight to close is left with a gap" {
   expect gaps > 0
 }
 
+test "a rung across a hairpin either closes the loop, or leaves a marked gap" {
+  set_time_limit(120s)
+  var closed = 0, cut_short = 0
+  for apart in 1000..3000 by 100 {
+    rails = drawn([
+      lines([(10000, 2000), (1500, 2000), (1500, 2000 + apart), (10000, 2000 + apart)]),
+    ]).machine
+    for x in 5000..9000 by 340 {
+      packed = pack(rails, lines([(x, 2000), (x, 2000 + apart)]))
+      if loop_count(packed.machine) > loop_count(rails) {
+        closed += 1
+        continue
+      }
+
+      // Old gears stay where they are, but a rung with gears of its own stops well short.
+      has_gears = packed.machine.gears.size > rails.gears.size
+      expect marks(packed) is [mark, ..]
+        and width_at(mark, packed.machine) is some(width)
+        and width >= if has_gears { 140.0 } else { 40.0 }
+      if has_gears { cut_short += 1 }
+    }
+  }
+
+  expect closed > 150 and cut_short > 0
+}
+
+test "a roomy polygon closes into one loop with no gap, wherever its corners are" {
+  (corners, radius, start) = (each(3..=6), each(1500.0, 2100.0, 3000.0), each(0.0, 0.4, 0.9))
+  trail = List.filled_by(corners + 1, i => {
+    sheet.point(6000.0, 3600.0) + sheet.polar(radius, start + math.tau * F64(i) / F64(corners))
+  })
+
+  packed = drawn([trail])
+  expect loop_count(packed.machine) == 1 and train_count(packed.machine) == 1
+  expect packed.meetings is [:closed] | [:recounted]
+}
+
 test "every loop of a roomy grid closes" {
   shift = each(0..8) * 70
   rows = [1500, 3600, 5700].map(y => lines([(1000, y), (11000, y + shift)]))
   columns = [2500, 6000, 9500].map(x => lines([(x + shift, 400), (x, 6800)]))
   machine = drawn(rows + columns).machine
-  meshes = List.filled_by(machine.gears.size, i => machine.neighbors(i).size).sum() / 2
-
-  // Each mesh beyond those of a tree makes one loop.
-  expect train_count(machine) == 1 and meshes - (machine.gears.size - 1) == 4
+  expect train_count(machine) == 1 and loop_count(machine) == 4
 }
 
 test "any lines leave the old gears in place" (trails: [[(u8, u8); 3]; 3]) {

@@ -1,0 +1,51 @@
+// What the page shows and says when a line makes a loop.
+import test_tabs { BrowserTab, css }
+import ../helpers { blank_sheet, contacts, drag, drawn_gears }
+
+with test_tabs
+
+const plain = "Draw any line, and it fills with gears. Touch an old line to mesh with it."
+
+fn message(tab: BrowserTab) -> List<Text> { tab.texts(css(".message p")) }
+
+fn number(tab: BrowserTab, name: Str) -> F64 {
+  tab.attribute(css(".gap"), name)?.to_float() else panic("the mark has no {name}")
+}
+
+test "a loop that can't close gets a red mark in its gap and a word of why, until the next change" {
+  set_time_limit(120s)
+  tab = blank_sheet()
+  drag(tab, [(10000, 2000), (1500, 2000), (1500, 3300), (10000, 3300)])
+  expect message(tab) == [plain] and tab.count(css(".gap")) == 0
+  drag(tab, [(6100, 2000), (6100, 3300)])
+  expect message(tab) == ["No gears would fit and turn at the red mark, so there's a gap."]
+  expect tab.count(css(".gap")) == 1 and tab.is_visible(css(".gap"))
+
+  gears = drawn_gears(tab)
+  expect contacts(gears).size == gears.size - 1
+
+  // The mark is on the new line, on the paper between a gear of each side.
+  (x, y) = (number(tab, "cx"), number(tab, "cy"))
+  room = gears
+    .map(gear => (x - F64(gear.place.0)).hypot(y - F64(gear.place.1)) - F64(22 * gear.teeth + 36))
+    .sorted()
+  expect x.is_near(6100.0, 300.0) and y.is_near(2650.0, 300.0)
+  expect room[0] >= 20.0 and room[1].is_near(room[0], 0.01)
+
+  drag(tab, [(9000, 6000)])
+  expect tab.count(css(".gap")) == 0
+  expect message(tab) == ["1 gear is standing still. Draw a line from there to a moving gear."]
+}
+
+test "a loop says so if its count had to change, and otherwise says nothing of it" {
+  set_time_limit(120s)
+  (right, said) = each(
+    (5600, "An odd number of gears would have jammed that loop, so it got an even number."),
+    (6400, plain),
+  )
+  tab = blank_sheet()
+  drag(tab, [(2000, 2000), (right, 2000), (right, 5000), (2000, 5000), (2000, 2000)])
+  gears = drawn_gears(tab)
+  expect gears.size % 2 == 0 and contacts(gears).size == gears.size
+  expect message(tab) == [said] and tab.count(css(".gap")) == 0
+}
