@@ -1,6 +1,7 @@
 import test_tabs { css, open_tab, wait }
 import ./helpers {
-  blank_sheet, drag, drawn_gears, gear_count, hold, place_of, point_at, teeth_turned,
+  blank_sheet, clashes, drag, drawn_gears, gear_count, hold, pictured_gears, place_of, point_at,
+  teeth_turned, transform_of, watch,
 }
 
 with test_tabs
@@ -108,11 +109,15 @@ test "a wrong plug changes nothing, and the right one stops the machine" {
   expect drawn_gears(tab) != stopped and tab.count(css(".pulled")) == 0
 }
 
-test "the saved picture has each gear in its place, turning at its own rate" {
+test "the saved picture has each gear in its place, turning at its own rate, and the cord at its plug" {
+  set_time_limit(120s)
   tab = blank_sheet()
   expect tab.is_disabled("Save picture")
   drag(tab, [(2000, 3000), (7000, 3000)])
   drag(tab, [(9000, 6000)])
+  driver = each(0, 1)
+  tab.click("Wire")
+  drag(tab, [drawn_gears(tab)[driver].place])
   tab.click("Save picture")
   file = tab.downloads()[0].text()
   groups = file.split_text("<g ").list()
@@ -120,10 +125,20 @@ test "the saved picture has each gear in its place, turning at its own rate" {
   expect groups.size == gears.size + 1
   for i, gear in gears {
     expect groups[i + 1].contains("translate({gear.place.0} {gear.place.1})")
-    turn = if i % 2 == 0 { 360 } else { -360 }
+    turn = if i % 2 == driver { 360 } else { -360 }
     expect groups[i + 1].contains("to=\"{turn}\" dur=\"{gear.teeth * 400}ms\"")
       == (i < gears.size - 1)
   }
+
+  expect clashes(pictured_gears(file, 0)) == []
+  plug = transform_of(tab, ".motor .outlet")
+  expect file.contains("<path d=\"M{plug[0].to_fixed(1)} {plug[1].to_fixed(1)}L")
+
+  // Each gear turns the way that it does on the screen.
+  tab.set_frame_rate(10)
+  wait(5s)
+  pictured = teeth_turned(pictured_gears(file, 0), pictured_gears(file, 200))
+  for i, teeth in watch(tab) { expect teeth.is_near(pictured[i], 0.01) }
 }
 
 test "a link shows a friend the same machine and plug, and leaves their own sheet alone" {

@@ -113,3 +113,38 @@ pub fn circle(x: Int, y: Int, radius: Int) -> List<(Int, Int)> {
     (x + offset.x.round().to_int_clamped(), y + offset.y.round().to_int_clamped())
   })
 }
+
+// What's after the first `start`, up to the next `end`.
+pub fn between(text: Str, start: Str, end: Str) -> Text {
+  rest = text.cut_text(start).1 else panic("there's no {start}")
+  rest.cut_text(end).0
+}
+
+fn number_between(text: Str, start: Str, end: Str) -> F64 {
+  between(text, start, end).to_float() else panic("there's no number after {start}")
+}
+
+// The gears of a saved picture, once it has run for some milliseconds.
+pub fn pictured_gears(file: Str, time: Int) -> List<DrawnGear> {
+  outlines = List.filled_by(19, i => shapes.body(8 + i))
+  file.split_text("<g ").list()[1..].map(group => {
+    place = between(group, "translate(", ")").split(' ').list().filter_map(word => word.to_int())
+    outline = outlines.find(between(group, `<path d="`, `"`)) else panic("that isn't a gear")
+    DrawnGear {
+      place: (place[0], place[1]),
+      teeth: 8 + outline,
+      degrees: number_between(group, "rotate(", ")") + animated_degrees(group, time),
+    }
+  })
+}
+
+fn animated_degrees(group: Str, time: Int) -> F64 {
+  if not group.contains("<animateTransform") { return 0.0 }
+
+  // It has to be inside the outline, add to the starting angle, and go on for ever.
+  animation = between(between(group, "<path ", "</path>"), "<animateTransform", "/>")
+  expect animation.contains(`attributeName="transform" type="rotate" additive="sum" from="0"`)
+  expect animation.contains(`repeatCount="indefinite"`)
+  period = number_between(animation, `dur="`, `ms"`)
+  number_between(animation, `to="`, `"`) * F64(time).floor_mod(period) / period
+}
