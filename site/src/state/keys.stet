@@ -1,6 +1,6 @@
 // The keyboard's shortcuts, and the keys that stand in for a pointer on the sheet.
 import widgets/shortcuts { Command }
-import ../rules/sheet { height, point, width }
+import ../rules/sheet { Point, height, point, width }
 import ./tools
 import ./workshop
 
@@ -23,12 +23,15 @@ pub fn run_shortcut(event: KeyEvent) {
   }
 }
 
-pub fn steer(event: KeyEvent) {
+// The arrows go by the screen, so they allow for the quarter turn of an upright sheet.
+pub fn steer(event: KeyEvent, is_upright: Bool) {
+  right = if is_upright { point(0.0, -1.0) } else { point(1.0, 0.0) }
+  down = if is_upright { point(1.0, 0.0) } else { point(0.0, 1.0) }
   match event.key {
-    "ArrowLeft" => nudge(-1.0, 0.0)
-    "ArrowRight" => nudge(1.0, 0.0)
-    "ArrowUp" => nudge(0.0, -1.0)
-    "ArrowDown" => nudge(0.0, 1.0)
+    "ArrowLeft" => nudge(-right)
+    "ArrowRight" => nudge(right)
+    "ArrowUp" => nudge(-down)
+    "ArrowDown" => nudge(down)
     " " if event.repeat => {}
     " " => if tools.is_pressed { tools.release() } else { tools.press(tools.pointer) }
     else => return
@@ -37,7 +40,7 @@ pub fn steer(event: KeyEvent) {
   event.prevent_default()
 }
 
-fn nudge(across: F64, down: F64) {
-  moved = tools.pointer + point(across, down) * 200.0
+fn nudge(direction: Point) {
+  moved = tools.pointer + direction * 200.0
   tools.move_to(moved.max(point(0.0, 0.0)).min(point(F64(width), F64(height))))
 }

@@ -55,7 +55,7 @@ pub view Board() {
         role="application"
         aria-label="The sheet. The arrow keys move the tool, and Space presses or lifts it."
         tabindex="0"
-        on.keydown={keys.steer(event)}
+        on.keydown={keys.steer(event, @is_upright)}
         on.pointerdown={press(event)}
         on.pointermove={move(event)}
         on.pointerup={if event.id == @pointer_id { tools.release() }}

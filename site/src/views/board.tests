@@ -1,0 +1,61 @@
+// Where things land on the screen, in a wide window and in a tall one that turns the sheet.
+import test_tabs { BrowserTab, css }
+import ../helpers { blank_sheet, drag, drawn_gears, gear_count, hold, point_at, teeth_turned }
+
+with test_tabs
+
+// Returns the tab, and the size of its sheet as it's seen, which is what `drag` goes by.
+fn in_either_window() -> (BrowserTab, (Int, Int)) {
+  (window, seen) = each(((1280, 800), (12000, 7200)), ((390, 800), (7200, 12000)))
+  tab = blank_sheet()
+  tab.resize(window.0, window.1)
+  expect tab.attribute(css("#sheet"), "viewBox") == "0 0 {seen.0} {seen.1}"
+  (tab, seen)
+}
+
+// Where the middle of something is, from the top left of the sheet as it's seen.
+fn seen_at(tab: BrowserTab, selector: Str, seen: (Int, Int)) -> (F64, F64) {
+  (paper, box) = (tab.bounding_box(css("#sheet")), tab.bounding_box(css(selector)))
+  (
+    (box.x + box.width / 2.0 - paper.x) / paper.width * F64(seen.0),
+    (box.y + box.height / 2.0 - paper.y) / paper.height * F64(seen.1),
+  )
+}
+
+test "a gear is drawn, turned and erased under the pointer" {
+  set_time_limit(120s)
+  (tab, seen) = in_either_window()
+  drag(tab, [(1500, 5000), (5000, 5000)])
+  for i in 1..=gear_count(tab) {
+    (x, y) = seen_at(tab, ".gear:nth-child({i}) > circle:last-child", seen)
+    expect y.is_near(5000.0, 30.0)
+      and if i == 1 { x.is_near(1500.0, 30.0) } else { 2000.0 < x < 5300.0 }
+  }
+
+  // That's an eighth of a turn clockwise, for a gear of 26 teeth.
+  tab.click("Turn")
+  hold(tab, [(1900, 5000)])
+  before = drawn_gears(tab)
+  point_at(tab, (1800, 5300))
+  expect teeth_turned(before, drawn_gears(tab))[0].is_near(3.25, 0.3)
+  tab.pointer_up()
+
+  tab.click("Erase")
+  drag(tab, [(1500, 5000)])
+  expect drawn_gears(tab).map(gear => gear.place) == before[1..].map(gear => gear.place)
+}
+
+test "each arrow key moves the tool the way that it points" {
+  set_time_limit(120s)
+  (tab, seen) = in_either_window()
+  tab.focus(css("#sheet"))
+  tab.press("left")
+  for (key, across, down) in [
+    ("right", 200.0, 0.0), ("down", 0.0, 200.0), ("left", -200.0, 0.0), ("up", 0.0, -200.0),
+  ] {
+    from = seen_at(tab, ".cursor", seen)
+    tab.press(key)
+    to = seen_at(tab, ".cursor", seen)
+    expect (to.0 - from.0).is_near(across, 30.0) and (to.1 - from.1).is_near(down, 30.0)
+  }
+}
