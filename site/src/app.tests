@@ -159,6 +159,42 @@ test "a link shows a friend the same machine and plug, and leaves their own shee
   expect gear_count(friend) == 1
 }
 
+test "a friend can only turn and hunt, isn't shown the cord, and saves nothing" {
+  set_time_limit(120s)
+  tab = blank_sheet()
+  drag(tab, [(2000, 3000), (4000, 3000)])
+  tab.click("Share")
+
+  // They arrive with the tool that shows the cord, and with changes of their own to undo.
+  friend = blank_sheet(browser: "friend")
+  drag(friend, [(9000, 6000)])
+  friend.click("Wire")
+  all_tools: List<Text> = ["Draw", "Erase", "Wire", "Turn", "Hunt"]
+  own_buttons = ["New", "Undo", "Redo", "Share"]
+  expect friend.texts(css(".tools button")) == all_tools and friend.count(css(".confession")) == 1
+  expect own_buttons.all(label => friend.is_visible(label))
+  saved = friend.stored_keys(:local).map(key => friend.stored(:local, key))
+
+  friend.visit("/#{tab.value("Link").cut('#').1 else ""}")
+  expect friend.texts(css(".tools button")) == ["Turn", "Hunt"]
+  expect friend.texts(css(".tools [aria-pressed=true]")) == ["Turn"]
+  expect friend.count(css(".wiring")) == 0
+    and not own_buttons.any(label => friend.is_visible(label))
+  drag(friend, [(6000, 5000), (9000, 5000)])
+  friend.press("ctrl+z")
+  expect drawn_gears(friend).map(gear => gear.place) == drawn_gears(tab).map(gear => gear.place)
+
+  friend.click("Hunt")
+  drag(friend, [place_of(friend, ".motor .outlet")])
+  drag(friend, [place_of(friend, ".motor .outlet")])
+  friend.click("Hide it again")
+  expect saved.size > 0
+  expect friend.stored_keys(:local).map(key => friend.stored(:local, key)) == saved
+
+  friend.click("Draw your own")
+  expect friend.texts(css(".tools button")) == all_tools and gear_count(friend) == 1
+}
+
 test "a drawing outlasts a reload and a damaged link, and two tabs share it" {
   (tab, other) = (blank_sheet(), blank_sheet())
   drag(tab, [(9000, 6000)])

@@ -1,7 +1,7 @@
 // Reads the angles of moving gears back from the page.
-import test_tabs { BrowserTab, css, wait }
+import test_tabs { BrowserTab, css, open_blank_tab, wait }
 import ../helpers {
-  DrawnGear, blank_sheet, circle, contacts, drag, drawn_gears, teeth_turned, watch,
+  DrawnGear, blank_sheet, circle, contacts, drag, drawn_gears, teeth_turned, turned_in_step, watch,
 }
 
 with test_tabs
@@ -83,4 +83,39 @@ test "a train that's cut in two doesn't jump, its far end stops, and an undo tak
   tab.click("Undo")
   mended = watch(tab)
   expect mended.size == whole.size and mended.all(teeth => teeth.abs() > 0.45)
+}
+
+test "Pause stops the motor but not a hand, and Run starts it again" {
+  set_time_limit(120s)
+  tab = blank_sheet()
+  tab.set_frame_rate(10)
+  drag(tab, [(2000, 3000), (4000, 3000)])
+  wait(1s)
+  tab.click("Pause")
+  wait(3s)
+  expect watch(tab).all(teeth => teeth == 0.0)
+
+  still = drawn_gears(tab)
+  tab.click("Turn")
+  drag(tab, [(2400, 3000), (2400, 3050)])
+  expect turned_in_step(still, drawn_gears(tab))[0].is_near(0.5, 0.15)
+  wait(4s)
+  expect watch(tab).all(teeth => teeth == 0.0)
+
+  tab.click("Run")
+  wait(1s)
+  expect watch(tab).all(teeth => teeth.abs() > 0.35) and tab.is_visible("Pause")
+}
+
+test "the page opens paused for someone who asks for less motion" {
+  tab = open_blank_tab()
+  tab.set_reduced_motion(true)
+  tab.visit("/")
+  first = css(".gear:first-child > path")
+  angle = tab.attribute(first, "transform")
+  wait(500ms)
+  expect tab.attribute(first, "transform") == angle
+  tab.click("Run")
+  wait(500ms)
+  expect tab.attribute(first, "transform") != angle
 }

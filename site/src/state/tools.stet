@@ -36,6 +36,8 @@ pub live doomed = if @tool == :eraser {
 // A friend can't change the machine, or look up its secret.
 pub live offered = Tool.all.filter(each => not workshop.is_visiting or each is :hand | :lens)
 
+tested claim @offered.has(@tool)
+
 pub fn choose(chosen: Tool) {
   cancel()
   @tool = chosen
