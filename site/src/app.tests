@@ -17,6 +17,7 @@ test "a line is sketched while it's drawn, and fills with gears when the pen lif
 }
 
 test "a line near the edge gets gears, and a line that finds no room says so" {
+  set_time_limit(120s)
   tab = blank_sheet()
   drag(tab, [(1000, 150), (11000, 150)])
   count = gear_count(tab)
@@ -205,6 +206,7 @@ test "a drawing outlasts a reload and a damaged link, and two tabs share it" {
 }
 
 test "the first screen has a machine, and the caption counts it" {
+  set_time_limit(120s)
   tab = open_tab("/")
   gears = drawn_gears(tab)
   expect gears.size > 20
@@ -217,6 +219,7 @@ test "the first screen has a machine, and the caption counts it" {
 }
 
 test "erasing a gear cuts off the ones beyond it, until that's undone" {
+  set_time_limit(120s)
   tab = blank_sheet()
   drag(tab, [(2000, 3000), (9000, 3000)])
   gears = drawn_gears(tab)

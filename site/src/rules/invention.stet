@@ -11,6 +11,9 @@ pub type Invention {
 
 // If `driver` isn't one of the gears, the seed picks one in the largest train.
 pub fn Invention.new(machine: Machine, seed: u16, driver: Size? = none) -> Invention {
+  claim result.machine == machine and result.seed == seed
+  claim if driver is some(chosen) and chosen < machine.gears.size { result.driver == chosen }
+
   if driver is some(chosen) and chosen < machine.gears.size {
     return Invention { machine, driver: chosen, seed }
   }
@@ -42,6 +45,12 @@ pub fn Invention.driven_gear(self) -> Gear? {
 
 // The cord stays on its gear, unless that has gone.
 pub fn Invention.rebuilt(self, machine: Machine) -> Invention {
+  claim result.machine == machine
+  claim if @driven_gear() is some(driven)
+      and (any gear in machine.gears { gear.wheel == driven.wheel }) {
+    result.driven_gear()?.wheel == driven.wheel
+  }
+
   wheel = @driven_gear()?.wheel
   Invention(machine, @seed, driver: machine.gears.find_where(gear => gear.wheel == wheel))
 }

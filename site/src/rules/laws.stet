@@ -1,7 +1,7 @@
 // The brief's rules in its own terms. Each is proved of every Machine, and none of this is built.
 // The laws measure for themselves, in plain numbers, so that a slip in wheel.stet can't bend them.
 import ./linkage { Chain, are_linked, is_chain, leads }
-import ./machine { Machine, closes_loop, is_unmoved }
+import ./machine { Machine, closes_loop, is_part_of, is_unmoved }
 import ./motion { Motion, goes_on }
 import ./wheel { Wheel, are_meshed }
 
@@ -118,13 +118,6 @@ proof fn follow_chain(machine: Machine, path: [Int], step: Int) {
   claim (machine.gears[path[step]].spin == machine.gears[path[0]].spin) == (step % 2 == 0)
 
   if step > 0 { follow_chain(machine, path, step - 1) }
-}
-
-// `Machine.without` says this of what it leaves, however many times it's called.
-pub spec fn is_part_of(part: Machine, whole: Machine) -> Bool {
-  every gear in part.gears {
-    any former in whole.gears { is_unmoved(former, gear) }
-  }
 }
 
 // Every gear that's left is at the angle that it had, even if its train has been cut in two.

@@ -42,6 +42,12 @@ pub spec fn is_unmoved(before: Gear, after: Gear) -> Bool {
   after.wheel == before.wheel and after.spin == before.spin and after.phase == before.phase
 }
 
+pub spec fn is_part_of(part: Machine, whole: Machine) -> Bool {
+  every gear in part.gears {
+    any former in whole.gears { is_unmoved(former, gear) }
+  }
+}
+
 // Whether a new wheel would mesh with both of these, and so close a loop through their train.
 pub spec fn closes_loop(wheel: Wheel, a: Gear, b: Gear) -> Bool {
   a.train == b.train and are_meshed(a.wheel, wheel) and are_meshed(b.wheel, wheel)
@@ -201,7 +207,7 @@ pub fn Machine.plus_wheel(self, wheel: Wheel) -> Machine {
 pub fn Machine.without(self, index: Size) -> Machine {
   proved require index < @gears.size
   claim never panics
-  claim result.gears.size == @gears.size - 1
+  claim result.gears.size == @gears.size - 1 and is_part_of(result, self)
   claim every i, after in result.gears {
     is_unmoved(@gears[if i < index { i } else { i + 1 }], after)
   }

@@ -1,4 +1,5 @@
 import ./doodles { circle, lines }
+import ./gear { Spin }
 import ./packing { pack }
 
 test "an invention reads back the same, with any one gear erased" {
@@ -6,6 +7,28 @@ test "an invention reads back the same, with any one gear erased" {
   crossed = pack(ring, lines([(1000, 3000), (11000, 4000)])).machine
   for erased in 0..crossed.gears.size {
     invention = Invention(crossed.without(erased), 40000)
+    expect parse(write(invention)) == invention
+  }
+}
+
+// Wheels on this grid mesh with those beside them, so they make loops and join trains.
+type Cell = Int where 0 <= it < 16
+
+test "so does any machine, whatever order its gears came in" (
+  steps: [(Cell, Phase, Spin)],
+  seed: u16,
+  driver: Cell,
+) {
+  var machine = Machine()
+  for (cell, phase, spin) in steps {
+    wheel = Wheel { x: 1000 + 440 * (cell % 4), y: 1000 + 440 * (cell / 4), teeth: 10 }
+    if machine.gears.find_where(gear => gear.wheel == wheel) is some(index) {
+      machine = machine.without(index)
+    } else {
+      machine = machine.plus(Gear { wheel, phase, spin }) catch _ { continue }
+    }
+
+    invention = Invention(machine, seed, driver: Size(driver))
     expect parse(write(invention)) == invention
   }
 }
