@@ -24,8 +24,6 @@ pub fn Invention.new(machine: Machine, seed: u16, driver: Size? = none) -> Inven
 fn pick_driver(gears: [Gear], seed: u16) -> Size {
   var best: Size = 0, most = 0
   for step in 0..gears.size {
-    invariant best < gears.size or best == 0
-
     index = (step + Int(seed)) % gears.size
     driven = gears.count(gear => gear.train == gears[index].train)
     if driven > most {

@@ -2,7 +2,7 @@
 // The laws measure for themselves, in plain numbers, so that a slip in wheel.stet can't bend them.
 import ./linkage { Chain, are_linked, is_chain, leads }
 import ./machine { Machine, closes_loop, is_part_of, is_unmoved }
-import ./motion { Motion, goes_on }
+import ./motion { Motion }
 import ./wheel { Wheel, are_meshed }
 
 // The square of the distance between two axles.
@@ -136,6 +136,7 @@ pub proof fn erasing_jolts_no_gear(
     carried.turned(after.gears[i]) == motion.turned(before.gears[was])
   }
 
+  // Gears that are still one train were one before, so they had travelled alike.
   prove every j in 0..after.gears.size {
     every chain: Chain {
       if leads(after.gears, chain, i, j) {
@@ -154,22 +155,11 @@ pub proof fn erasing_jolts_no_gear(
     a_train_is_the_gears_that_meshes_join(after, i, j)
   }
 
+  // No two gears have the same wheel.
   prove every gear in after.gears {
     every former in before.gears {
       if former.wheel == gear.wheel { is_unmoved(former, gear) }
     }
-  }
-
-  prove if motion.carried(before, after) returns carried {
-    every gear in after.gears {
-      if gear.train == after.gears[i].train and goes_on(gear, carried, before, motion) {
-        carried.travel(gear) == motion.travel(before.gears[was])
-      }
-    }
-  }
-
-  prove if motion.carried(before, after) returns carried {
-    carried.travel(after.gears[i]) == motion.travel(before.gears[was])
   }
 }
 

@@ -69,9 +69,10 @@ pub proof fn merged_trains_are_linked(before: [Gear], after: [Gear]) {
       }
     }
   } by {
+    // The chain to the newest gear, and then the chain back.
     a_mesh_links(after, contact, newest)
-    a_mesh_links(after, newest, contact)
     links_join(after, i, contact, newest)
+    a_mesh_links(after, newest, contact)
     links_join(after, newest, contact, i)
   }
 
@@ -82,6 +83,7 @@ pub proof fn merged_trains_are_linked(before: [Gear], after: [Gear]) {
     }
   }
 
+  // So any two gears of the merged train reach each other by way of the newest.
   prove every i in 0..after.size {
     every j in 0..after.size {
       if after[i].train == after[newest].train and after[j].train == after[newest].train {
@@ -125,8 +127,4 @@ proof fn links_join(gears: [Gear], from: Int, via: Int, to: Int) {
 proof fn links_last(before: [Gear], after: [Gear], from: Int, to: Int) {
   require has_grown(before, after), are_linked(before, from, to)
   claim are_linked(after, from, to)
-
-  prove every chain: Chain {
-    if leads(before, chain, from, to) { leads(after, chain, from, to) }
-  }
 }

@@ -98,8 +98,6 @@ pub fn hide_cord(driver: Size? = none) { change(Invention(@machine, new_seed(), 
 pub fn erase(doomed: Set<Size>) {
   var left = copy @machine
   for index in reverse 0..left.gears.size {
-    invariant index <= left.gears.size
-
     if doomed.has(index) { left = left.without(index) }
   }
 
