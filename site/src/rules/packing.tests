@@ -257,3 +257,18 @@ test "a line that leaves the sheet and comes back has gears only where it's on t
   expect train_count(machine) == 2 and farthest_from_gears(trail, machine) < 500.0
   expect machine.gears.all(gear => gear.wheel.x == 2000 or gear.wheel.x == 8000)
 }
+
+test "a line that starts a little way from an old one, and crosses it, is driven all along" {
+  packed = drawn([lines([(5744, 3381), (5415, 544)]), lines([(4654, 2546), (11119, 1817)])])
+  expect train_count(packed.machine) == 1 and marks(packed).is_empty()
+}
+
+test "a line that doubles back beside itself leaves no gear on its own" {
+  expect train_count(drawn([lines([(5557, 4634), (7530, 2253), (4587, 4222)])]).machine) == 1
+}
+
+test "a line that squeezes between two machines is one train" {
+  before = drawn([lines([(6580, 4666), (4376, 6187)]), lines([(5612, 3716), (3238, 1654)])]).machine
+  after = pack(before, lines([(3417, 4422), (8126, 3729)])).machine
+  expect Set.of(after.gears[before.gears.size..].map(gear => gear.train)).size == 1
+}
