@@ -272,3 +272,30 @@ test "a line that squeezes between two machines is one train" {
   after = pack(before, lines([(3417, 4422), (8126, 3729)])).machine
   expect Set.of(after.gears[before.gears.size..].map(gear => gear.train)).size == 1
 }
+
+// Straight pieces between places in the middle of the sheet, where lines are sure to meet.
+fn zigzag(edit rng: random.Rng, corners: Int) -> List<Point> {
+  lines(List.filled_by(corners, _ => (4000 + rng.below(4001), 1600 + rng.below(4001))))
+}
+
+// How many trains there are among the gears that a line has added or passed over.
+fn trains_along(trail: [Point], before: Machine, after: Machine) -> Int {
+  crossed = Stroke(trail).points.filter_map(point => after.gear_at(point)).map(i => after.gears[i])
+  Set.of((crossed + after.gears[before.gears.size..]).map(gear => gear.train)).size
+}
+
+test "a line is one train with all that it crosses, unless a mark shows where two old ones stay apart" {
+  set_time_limit(120s)
+  (line_count, corners, sheets) = each((1, 3, 2000), (2, 2, 1000), (5, 2, 150))
+  var rng = random.new(7)
+  for _ in 0..sheets {
+    var machine = Machine()
+    for _ in 0..line_count {
+      trail = zigzag(edit rng, corners)
+      packed = pack(machine, trail)
+      expect trains_along(trail, machine, packed.machine) == 1
+        or (train_count(machine) > 1 and not marks(packed).is_empty())
+      machine = packed.machine
+    }
+  }
+}
