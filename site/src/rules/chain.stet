@@ -16,10 +16,11 @@ const percent_smaller = [0, 30, 8, 22, 0, 35, 15]
 // The angles by which a gear may leave the line, to get out from between two old gears.
 const swings = [0.0, 0.2, -0.2, 0.4, -0.4, 0.7, -0.7]
 
-// Starts a chain on open paper.
+// Starts a chain on open paper. Its first gear leaves room for a second, or else is the smallest.
 pub fn plant(machine: Machine, stroke: Stroke, at: Size) -> Link? {
   for teeth in reverse min_teeth..=stroke.room[at] {
-    if link_at(machine, stroke.points[at], teeth, at) is some(link) { return link }
+    link = link_at(machine, stroke.points[at], teeth, at) else continue
+    if teeth == min_teeth or link.next(stroke) is not none { return link }
   }
 
   none

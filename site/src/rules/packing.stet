@@ -13,6 +13,9 @@ const elbow_room = F64(min_teeth * radius_per_tooth + tooth_reach + clearance)
 // A line that starts or stops this near a gear was meant to touch it.
 const snap = 420.0
 
+// A line that's under way reaches a little farther for a gear, rather than start another train.
+const long_snap = 500.0
+
 // A chain that can't be joined stops at least this far short, so that it doesn't look meshed.
 const least_gap = 140.0
 
@@ -71,7 +74,15 @@ fn Packer.step(edit self) {
   }
 }
 
-fn Packer.has_loose_end(self) -> Bool { @links.size > 1 }
+// Whether the chain ends in a gear that's meshed on one side only, or not at all.
+fn Packer.has_loose_end(self) -> Bool {
+  @links.size > 1 or (@links is [only] and @machine.neighbors(only.tip).is_empty())
+}
+
+// Whether this gear is in a different train from the chain.
+fn Packer.is_foreign(self, gear: Size) -> Bool {
+  @links.last() is some(last) and @machine.gears[last.tip].train != @machine.gears[gear].train
+}
 
 // Whether joining the chain to this gear would be a new connection.
 fn Packer.is_stranger(self, gear: Size) -> Bool {
@@ -83,9 +94,11 @@ fn Packer.stranger_near(self, point: Point) -> Size? {
 }
 
 fn Packer.pass_by(edit self, gear: Size, point: Point) {
+  is_inside = @machine.gear_at(point) == gear
+  has_left_tip = is_inside and @links.last()?.tip != gear
   if @is_stranger(gear) {
-    if @machine.gear_at(point) == gear { @meet(gear) }
-  } else if not @has_loose_end() {
+    if is_inside { @meet(gear) }
+  } else if has_left_tip or not @has_loose_end() {
     @links = [Link { machine: @machine, tip: gear, at: @at }]
   }
 }
@@ -94,7 +107,7 @@ fn Packer.pass_by(edit self, gear: Size, point: Point) {
 fn Packer.meet(edit self, target: Size) {
   nearest = copy @machine.gears[target]
   @at = @stroke.approach(@at, nearest.wheel.center())
-  is_loop = nearest.train == @machine.gears[@links[@links.size - 1].tip].train
+  is_loop = not @is_foreign(target)
   choices = [target] + @machine.neighbors(target)
   if not @is_sketching and bridge.build(@links, choices, @stroke, @at) is some(built) {
     @machine = built.machine
@@ -110,7 +123,7 @@ fn Packer.meet(edit self, target: Size) {
 
 fn Packer.leave_gap(edit self, target: Size) {
   beyond = copy @machine.gears[target].wheel
-  while @has_loose_end() and gap_between(@links[@links.size - 1].wheel(), beyond) < least_gap {
+  while @links.size > 1 and gap_between(@links[@links.size - 1].wheel(), beyond) < least_gap {
     _ = @links.pop()
     @machine = @links[@links.size - 1].machine
 
@@ -129,6 +142,13 @@ fn gap_between(a: Wheel, b: Wheel) -> F64 { a.distance_to(b.center()) - F64(b.ti
 fn Packer.grow_chain(edit self) {
   var links = @first_links()
   if links.is_empty() { return }
+
+  // The line can't go on from another train until it has been joined to that.
+  if links is [root, _] and @is_foreign(root.tip) {
+    @meet(root.tip)
+    return
+  }
+
   while links[links.size - 1].next(@stroke) is some(link) { links.push(link) }
   @machine = links[links.size - 1].machine
   @at = links[links.size - 1].at
@@ -137,7 +157,8 @@ fn Packer.grow_chain(edit self) {
 
 // A chain starts from an old gear if there's one nearby, and that gear is then its first link.
 fn Packer.first_links(self) -> List<Link> {
-  nearby = @machine.gears_near(@stroke.points[@at], snap)
+  nearby =
+    @machine.gears_near(@stroke.points[@at], if @links.is_empty() { snap } else { long_snap })
   for tip in nearby {
     root = Link { machine: @machine, tip, at: @at }
     if root.sprout(@stroke) is some(link) { return [root, link] }
