@@ -299,3 +299,9 @@ test "a line is one train with all that it crosses, unless a mark shows where tw
     }
   }
 }
+
+test "a spike keeps its gears when the way back can't be joined" {
+  spike = lines([(11628, 1143), (3507, 1392), (4094, 5746), (3937, 3816)])
+  machine = drawn([lines([(1333, 648), (2625, 1853), (839, 97), (4891, 4222)]), spike]).machine
+  expect farthest_from_gears(spike, machine) < 500.0
+}
