@@ -305,3 +305,16 @@ test "a spike keeps its gears when the way back can't be joined" {
   machine = drawn([lines([(1333, 648), (2625, 1853), (839, 97), (4891, 4222)]), spike]).machine
   expect farthest_from_gears(spike, machine) < 500.0
 }
+
+test "sharp zigzags are covered with gears, however they cross" {
+  set_time_limit(120s)
+  var rng = random.new(7)
+  for _ in 0..1000 {
+    var machine = Machine()
+    for _ in 0..2 {
+      trail = zigzag(edit rng, 4)
+      machine = pack(machine, trail).machine
+      expect farthest_from_gears(trail, machine) < 500.0
+    }
+  }
+}
