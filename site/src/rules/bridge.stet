@@ -14,8 +14,9 @@ const fallback_sizes: List<Teeth> = [14, 10, 8]
 // How far from the line an axle may stray.
 const most_stray = 330.0
 
-// How far from any gear a bridge may leave a part of the line.
-const most_bare = 420.0
+// How far from any gear a part of the line may be left, when gears are taken back. A sharp
+// corner may be 120 farther still, since the line has been smoothed.
+const most_bare = 380.0
 
 const swings = [0.0, 0.12, -0.12, 0.25, -0.25, 0.45, -0.45, 0.7, -0.7]
 
@@ -48,11 +49,14 @@ fn best_bridge(links: [Link], targets: [Size], stretch: Stroke) -> Bridge? {
       continue
     }
 
-    is_shortcut = stretch.points.any(point => machine.gears_near(point, most_bare).is_empty())
-    if not is_shortcut { return Bridge { machine, is_recounted } }
+    if not leaves_bare(machine, stretch) { return Bridge { machine, is_recounted } }
   }
 
   none
+}
+
+pub fn leaves_bare(machine: Machine, stretch: Stroke) -> Bool {
+  stretch.points.any(point => machine.gears_near(point, most_bare).is_empty())
 }
 
 fn extended(take machine: Machine, wheels: [Wheel]) -> Machine {

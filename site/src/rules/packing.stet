@@ -16,7 +16,8 @@ const snap = 420.0
 // A line that's under way reaches a little farther for a gear, rather than start another train.
 const long_snap = 500.0
 
-// A chain that can't be joined stops at least this far short, so that it doesn't look meshed.
+// A chain that can't be joined stops this far short, so that it doesn't look meshed, unless that
+// would leave the line bare.
 const least_gap = 140.0
 
 // What came of a line running into a gear. A loop is `recounted` if it was closed with another
@@ -124,8 +125,10 @@ fn Packer.meet(edit self, target: Size) {
 fn Packer.leave_gap(edit self, target: Size) {
   beyond = copy @machine.gears[target].wheel
   while @links.size > 1 and gap_between(@links[@links.size - 1].wheel(), beyond) < least_gap {
+    shorter = copy @links[@links.size - 2]
+    if bridge.leaves_bare(shorter.machine, @stroke.part(shorter.at, @at)) { break }
     _ = @links.pop()
-    @machine = @links[@links.size - 1].machine
+    @machine = shorter.machine
 
     // What's left of a tiny loop is just a bend.
     if not @is_stranger(target) { return }
