@@ -318,3 +318,15 @@ test "sharp zigzags are covered with gears, however they cross" {
     }
   }
 }
+
+test "a line that leaves the sheet and comes back at a gear has no gap to mark" {
+  old_line = lines([(8000, 700), (8000, 4000)])
+  packed = drawn([old_line, lines([(2000, 3000), (2000, -900), (8000, -900), (8000, 700)])])
+  expect marks(packed).size == 0
+}
+
+test "a rung that's joined at its second try has no mark" {
+  rails = lines([(10000, 2000), (1500, 2000), (1500, 3450), (10000, 3450)])
+  packed = drawn([rails, lines([(6445, 2000), (6445, 3450)])])
+  expect loop_count(packed.machine) == 1 and marks(packed).size == 0
+}
