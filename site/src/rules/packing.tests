@@ -330,3 +330,35 @@ test "a rung that's joined at its second try has no mark" {
   packed = drawn([rails, lines([(6445, 2000), (6445, 3450)])])
   expect loop_count(packed.machine) == 1 and marks(packed).size == 0
 }
+
+test "a rung gets a mark just when it doesn't close the loop" {
+  set_time_limit(120s)
+  for apart in 1000..2000 by 25 {
+    rails = drawn([
+      lines([(10000, 2000), (1500, 2000), (1500, 2000 + apart), (10000, 2000 + apart)]),
+    ]).machine
+    for x in 5000..9000 by 85 {
+      packed = pack(rails, lines([(x, 2000), (x, 2000 + apart)]))
+      expect marks(packed).is_empty() == (loop_count(packed.machine) > loop_count(rails))
+    }
+  }
+}
+
+test "every mark is by the line, even if that goes off the sheet and back" {
+  set_time_limit(120s)
+  var rng = random.new(7), count = 0
+  for _ in 0..100 {
+    var machine = Machine()
+    for _ in 0..3 {
+      trail = lines(List.filled_by(4, _ => (rng.below(14001) - 1000, rng.below(9001) - 900)))
+      packed = pack(machine, trail)
+      machine = packed.machine
+      for mark in marks(packed) {
+        expect Stroke(trail).points.any(point => distance(point, mark) < 700.0)
+        count += 1
+      }
+    }
+  }
+
+  expect count > 50
+}
