@@ -26,6 +26,13 @@ pub type Meeting = linked | closed | recounted | gap(Point)
 
 pub data Packed { machine: Machine, meetings: List<Meeting> = [] }
 
+// Where the line couldn't get from one gear to another. `detour` is the number of meshes that led
+// between them at the time, if that was only a few.
+data Gap { from: Size, to: Size, middle: Point, detour: Int? }
+
+// In meshes. A join has up to two gears of its own, and may end at a neighbor of the gear it met.
+const longest_join = 4
+
 type Packer {
   stroke: Stroke,
   machine: Machine,
@@ -34,14 +41,18 @@ type Packer {
   at: Size = 0,
   // The latest chain, or just the old gear that the line last passed over.
   links: List<Link> = [],
-  meetings: List<Meeting> = [],
+  joins: List<Meeting> = [],
+  gaps: List<Gap> = [],
 }
 
 pub fn pack(take machine: Machine, trail: [Point]) -> Packed {
   var packer = Packer { stroke: Stroke.for_gears(trail), machine }
   packer.walk()
-  meetings = packer.meetings.filter(meeting => not is_filled_gap(meeting, packer.machine))
-  Packed { machine: packer.machine, meetings }
+  gaps = packer.gaps.filter(gap => gap.is_open(packer.machine))
+  Packed {
+    machine: packer.machine,
+    meetings: packer.joins + gaps.map(gap => Meeting.gap(gap.middle)),
+  }
 }
 
 // Roughly the wheels that `pack` would add. It skips the slow search for joins, so that it can keep
@@ -59,9 +70,9 @@ fn Packer.walk(edit self) {
   }
 }
 
-// Other gears may be in the way of a join, or may have been put there since.
-fn is_filled_gap(meeting: Meeting, machine: Machine) -> Bool {
-  meeting is :gap(middle) and machine.gear_at(middle) is not none
+// Other gears may be in the way of a join, or may since have made one just beside the gap.
+fn Gap.is_open(self, machine: Machine) -> Bool {
+  machine.gear_at(@middle) is none and machine.meshes_between(@from, @to, longest_join) == @detour
 }
 
 fn Packer.step(edit self) {
@@ -70,8 +81,11 @@ fn Packer.step(edit self) {
     @meet(gear)
   } else if @machine.gears_near(point, elbow_room).first() is some(gear) {
     @pass_by(gear, point)
-  } else {
+  } else if sheet.has(point) {
     @grow_chain()
+  } else {
+    // Off the sheet the chain ends, so there's nothing to join where the line comes back.
+    @links = []
   }
 }
 
@@ -110,16 +124,23 @@ fn Packer.meet(edit self, target: Size) {
   @at = @stroke.approach(@at, nearest.wheel.center())
   is_loop = not @is_foreign(target)
   choices = [target] + @machine.neighbors(target)
+  var tip = target
   if not @is_sketching and bridge.build(@links, choices, @stroke, @at) is some(built) {
     @machine = built.machine
-    @meetings.push(
+    @joins.push(
       if not is_loop { :linked } else if built.is_recounted { :recounted } else { :closed }
     )
+
+    // If the target is off to one side, the line is now on the join itself.
+    if @machine.gear_at(@stroke.points[@at]) is some(gear)
+        and gear >= @links[0].machine.gears.size {
+      tip = gear
+    }
   } else {
     @leave_gap(target)
   }
 
-  @links = [Link { machine: @machine, tip: target, at: @at }]
+  @links = [Link { machine: @machine, tip, at: @at }]
 }
 
 fn Packer.leave_gap(edit self, target: Size) {
@@ -137,7 +158,12 @@ fn Packer.leave_gap(edit self, target: Size) {
   last = @links[@links.size - 1]
   (from, to) = (last.wheel().center(), beyond.center())
   to_middle = F64(last.wheel().tip_radius()) + gap_between(last.wheel(), beyond) / 2.0
-  @meetings.push(:gap(from.mix(to, to_middle / distance(from, to))))
+  @gaps.push(Gap {
+    from: last.tip,
+    to: target,
+    middle: from.mix(to, to_middle / distance(from, to)),
+    detour: @machine.meshes_between(last.tip, target, longest_join),
+  })
 }
 
 fn gap_between(a: Wheel, b: Wheel) -> F64 { a.distance_to(b.center()) - F64(b.tip_radius()) }

@@ -9,6 +9,10 @@ pub type Point = Vec2<F64>
 
 pub fn point(x: F64, y: F64) -> Point { Point { x, y } }
 
+pub fn has(place: Point) -> Bool {
+  0.0 <= place.x <= F64(width) and 0.0 <= place.y <= F64(height)
+}
+
 // Angles are in radians, and grow clockwise, since y grows downward.
 pub fn polar(radius: F64, angle: F64) -> Point { point(radius * angle.cos(), radius * angle.sin()) }
 

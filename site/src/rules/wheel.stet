@@ -33,8 +33,8 @@ pub fn Wheel.at(center: Point, teeth: Teeth) -> Wheel? {
 
 // Moves a point of the sheet in from the edge, just far enough for the smallest wheel to sit there.
 pub fn clear_of_edge(point: Point) -> Point {
+  if not sheet.has(point) { return point }
   corner = sheet.point(F64(sheet.width), F64(sheet.height))
-  if not (0.0 <= point.x <= corner.x and 0.0 <= point.y <= corner.y) { return point }
   margin = F64(min_teeth * radius_per_tooth + tooth_reach)
   sheet.point(point.x.clamp(margin, corner.x - margin), point.y.clamp(margin, corner.y - margin))
 }
