@@ -245,3 +245,13 @@ test "the keys draw a line, and Escape abandons one" {
   tab.press(ending)
   expect (gear_count(tab) > 1) == (ending == "space") and tab.count(css(".trail")) == 0
 }
+
+test "a link that has lost its end is damaged, and isn't a smaller machine" {
+  tab = open_tab("/")
+  tab.click("Share")
+  code = tab.value("Link").cut('#').1 else ""
+  friend = blank_sheet(browser: "friend")
+  friend.visit("/#{code.first_bytes(code.size - 33)}")
+  expect gear_count(friend) == 0
+  expect friend.is_visible("That link is damaged, so here's your own sheet.")
+}
