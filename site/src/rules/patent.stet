@@ -38,6 +38,10 @@ pub fn parse(text: Str) -> Invention? {
   Invention(machine, try bytes.be16(1), driver: Size(try bytes.be16(3)))
 }
 
+pub fn to_link(invention: Invention) -> Text { write(invention) }
+
+pub fn from_link(text: Str) -> Invention? { parse(text) }
+
 fn parse_gear(bytes: [u8]) -> Gear? {
   x = try Across.of(Int(try bytes.be16(0)))
   y = try Down.of(Int(try bytes.be16(2)))

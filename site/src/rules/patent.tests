@@ -41,3 +41,12 @@ test "a forged text is refused" {
   expect parse(codec.base64(header + gear[..7])) is none
   expect parse(each("", "not a machine")) is none
 }
+
+test "a link gives its whole invention or none, wherever it's cut" (to: Across, seed: u16) {
+  invention = Invention(pack(Machine(), lines([(1000, 3000), (to, 4000)])).machine, seed)
+  link = to_link(invention)
+  expect from_link(link) == invention
+  for size in 0..link.size {
+    if from_link(link.first_bytes(size)) is some(found) { expect found == invention }
+  }
+}

@@ -40,7 +40,7 @@ task follow_address {
 
 // Shows the machine that's in the address, or else the one that's saved.
 fn open() {
-  shared = patent.parse(router.fragment())
+  shared = patent.from_link(router.fragment())
   if shared is none and not router.fragment().is_empty() {
     toasts.show("That link is damaged, so here's your own sheet.", kind: :warning)
   }

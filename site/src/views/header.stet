@@ -70,7 +70,7 @@ fn save_picture() {
 }
 
 view Share(on.close) {
-  var link = "{window.location.href.cut('#').0}#{patent.write(workshop.invention)}"
+  var link = "{window.location.href.cut('#').0}#{patent.to_link(workshop.invention)}"
 
   action copy_link() {
     skip if running
