@@ -38,9 +38,15 @@ pub fn parse(text: Str) -> Invention? {
   Invention(machine, try bytes.be16(1), driver: Size(try bytes.be16(3)))
 }
 
-pub fn to_link(invention: Invention) -> Text { write(invention) }
+// A link begins with its number of gears, since it may lose its end on the way to a friend.
+pub fn to_link(invention: Invention) -> Text { "{invention.machine.gears.size}.{write(invention)}" }
 
-pub fn from_link(text: Str) -> Invention? { parse(text) }
+// The first links had no number, and are still read.
+pub fn from_link(text: Str) -> Invention? {
+  (count, some(rest)) = text.cut('.') else return parse(text)
+  invention = try parse(rest)
+  if count.to_int() == invention.machine.gears.size { invention } else { none }
+}
 
 fn parse_gear(bytes: [u8]) -> Gear? {
   x = try Across.of(Int(try bytes.be16(0)))

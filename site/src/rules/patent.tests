@@ -50,3 +50,10 @@ test "a link gives its whole invention or none, wherever it's cut" (to: Across, 
     if from_link(link.first_bytes(size)) is some(found) { expect found == invention }
   }
 }
+
+test "a link from before they had a count still opens" {
+  link = "AX/1AAMH0Au4AAAaAAuaC7gB9BIBDyILuAH0FwAS1gu4AAAUARbMC7gB9BoAGmoLuAAAEAE="
+  expect from_link(link) is some(found)
+    and found.machine.gears.map(gear => Int(gear.wheel.teeth)) == [26, 18, 23, 20, 26, 16]
+    and found.driver == 3
+}
