@@ -255,3 +255,19 @@ test "a link that has lost its end is damaged, and isn't a smaller machine" {
   expect gear_count(friend) == 0
   expect friend.is_visible("That link is damaged, so here's your own sheet.")
 }
+
+test "a saved sheet that can't be read is told of, and isn't drawn over" {
+  set_time_limit(120s)
+  tab = blank_sheet()
+
+  // That's a sheet of one gear, in a format that's newer than this page.
+  unread = `"AgAAAAAJAAkAAAAMAA=="`
+  tab.store(:local, "invention", unread)
+  tab.reload()
+  told = tab.screen()
+  drag(tab, [(500, 500)])
+  expect tab.stored(:local, "invention.unread") == unread
+  expect told.contains("Your saved sheet can't be read, so here's a sample.")
+  tab.reload()
+  expect not tab.screen().contains("can't be read")
+}
