@@ -1,4 +1,5 @@
 // The invention that's on the desk, and the changes that can be made to it.
+import json
 import router
 import storage
 import extra/undo
@@ -30,7 +31,18 @@ pub live idle_count = @machine.gears.count(gear => gear.train != @driven_train)
 // A friend's machine can be played with, but it never replaces the one that's saved.
 pub var is_visiting = false
 
-live saved = storage.slot<Text>("invention", "", on.outside_change: if not @is_visiting { open() })
+live saved = storage.slot<Text>(
+  "invention",
+  "",
+  from_text: read_saved,
+  on.outside_change: if not @is_visiting { open() },
+)
+
+// The slot keeps a copy of whatever this refuses, before it saves over that.
+fn read_saved(stored: Str) -> Text? {
+  text = try json.try_decode<Text>(stored)
+  if patent.parse(text) is none { none } else { text }
+}
 
 task follow_address {
   restart on router.fragment()
@@ -43,6 +55,10 @@ fn open() {
   shared = patent.from_link(router.fragment())
   if shared is none and not router.fragment().is_empty() {
     toasts.show("That link is damaged, so here's your own sheet.", kind: :warning)
+  }
+
+  if shared is none and @saved.is_unreadable {
+    toasts.show("Your saved sheet can't be read, so here's a sample.", kind: :warning)
   }
 
   @is_visiting = shared is not none
