@@ -59,3 +59,12 @@ test "each arrow key moves the tool the way that it points" {
     expect (to.0 - from.0).is_near(across, 30.0) and (to.1 - from.1).is_near(down, 30.0)
   }
 }
+
+test "the mouse still draws after Space has been pressed on the sheet" {
+  tab = blank_sheet()
+  tab.focus(css("#sheet"))
+  tab.press("space")
+  drag(tab, [(2000, 6000), (7000, 6000)])
+  expect drawn_gears(tab).count(gear => gear.place.1 == 6000) >= 5
+  expect tab.count(css(".trail")) == 0
+}
