@@ -33,7 +33,8 @@ pub fn steer(event: KeyEvent, is_upright: Bool) {
     "ArrowUp" => nudge(-down)
     "ArrowDown" => nudge(down)
     " " if event.repeat => {}
-    " " => if tools.is_pressed { tools.release() } else { tools.press(tools.pointer) }
+    " " if tools.is_pressed => tools.release(:keyboard)
+    " " => tools.press(:keyboard, tools.pointer)
     else => return
   }
 
@@ -42,5 +43,5 @@ pub fn steer(event: KeyEvent, is_upright: Bool) {
 
 fn nudge(direction: Point) {
   moved = tools.pointer + direction * 200.0
-  tools.move_to(moved.max(point(0.0, 0.0)).min(point(F64(width), F64(height))))
+  tools.move_to(:keyboard, moved.max(point(0.0, 0.0)).min(point(F64(width), F64(height))))
 }

@@ -15,11 +15,16 @@ pub table Tool | label: Str {
   lens         | "Hunt"
 }
 
+pub type Input = keyboard | pointing(id: Int)
+
 pub var tool = Tool.pen
 pub var pointer = sheet.point(F64(sheet.width / 2), F64(sheet.height / 2))
 
 // Where the pointer has been since it was pressed. It's empty between gestures.
 pub var trail: List<Point> = []
+
+// What began the gesture. Nothing else moves the tool until that's over.
+var holder = Input.keyboard
 
 // Whether the press was inside the lens. A tap elsewhere only brings the lens there.
 var is_aimed = false
@@ -43,21 +48,31 @@ pub fn choose(chosen: Tool) {
   @tool = chosen
 }
 
-pub fn press(point: Point) {
+pub fn is_held_by(input: Input) -> Bool { @is_pressed and @holder == input }
+
+pub fn press(input: Input, point: Point) {
+  // No key is down while the keyboard holds the tool, so it may have been forgotten.
+  release(:keyboard)
+  if @is_pressed { return }
+  @holder = input
   if @tool == :hand { drive.grab(point) }
   @is_aimed = distance(@pointer, point) < hunt.lens_radius
   @trail = [point]
   @pointer = point
 }
 
-pub fn move_to(point: Point) {
-  if @is_pressed { @trail.push(point) }
+pub fn move_to(input: Input, point: Point) {
+  if @is_pressed {
+    if input != @holder { return }
+    @trail.push(point)
+  }
+
   drive.crank(@pointer, point)
   @pointer = point
 }
 
-pub fn release() {
-  if not @is_pressed { return }
+pub fn release(input: Input) {
+  if not is_held_by(input) { return }
   match @tool {
     :pen => workshop.draw(@trail)
     :eraser => workshop.erase(@doomed)

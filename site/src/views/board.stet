@@ -17,9 +17,6 @@ task follow_orientation {
   }
 }
 
-// The pointer that began the gesture. A second finger is ignored until that's over.
-var pointer_id = 0
-
 fn locate(event: PointerEvent) -> Point {
   (across, down) = (event.x / event.width, event.y / event.height)
   if @is_upright {
@@ -27,16 +24,6 @@ fn locate(event: PointerEvent) -> Point {
   }
 
   sheet.point(across * F64(width), down * F64(height))
-}
-
-fn press(event: PointerEvent) {
-  if event.button != 0 or tools.is_pressed { return }
-  @pointer_id = event.id
-  tools.press(locate(event))
-}
-
-fn move(event: PointerEvent) {
-  if not tools.is_pressed or event.id == @pointer_id { tools.move_to(locate(event)) }
 }
 
 pub view Board() {
@@ -56,10 +43,10 @@ pub view Board() {
         aria-label="The sheet. The arrow keys move the tool, and Space presses or lifts it."
         tabindex="0"
         on.keydown={keys.steer(event, @is_upright)}
-        on.pointerdown={press(event)}
-        on.pointermove={move(event)}
-        on.pointerup={if event.id == @pointer_id { tools.release() }}
-        on.pointercancel={if event.id == @pointer_id { tools.cancel() }}
+        on.pointerdown={if event.button == 0 { tools.press(:pointing(event.id), locate(event)) }}
+        on.pointermove={tools.move_to(:pointing(event.id), locate(event))}
+        on.pointerup={tools.release(:pointing(event.id))}
+        on.pointercancel={if tools.is_held_by(:pointing(event.id)) { tools.cancel() }}
       >
         <g transform={if @is_upright { "translate({height} 0) rotate(90)" } else { "rotate(0)" }}>
           <gears.Gears/>
