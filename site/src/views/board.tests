@@ -119,3 +119,17 @@ test "a line follows only the device that began it, and isn't lost if another is
   expect line.size >= 3 and line.all(gear => (gear.place.1 - 3600).abs() <= 10)
   expect tab.count(css(".trail")) == 0
 }
+
+test "a gear that the eraser has turned red is erased, though the rub turns back" {
+  tab = blank_sheet()
+  drag(tab, [(2000, 3000), (5000, 3000)])
+  gears = drawn_gears(tab)
+  tab.click("Erase")
+
+  // The first gear's teeth reach up to 2392.
+  hold(tab, [(2000, 1500), (2000, 2450)])
+  expect tab.count(css(".doomed")) == 1
+  point_at(tab, (2000, 1500))
+  tab.pointer_up()
+  expect drawn_gears(tab).map(gear => gear.place) == gears[1..].map(gear => gear.place)
+}
