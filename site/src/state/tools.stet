@@ -1,6 +1,6 @@
 // What pressing, moving and letting go on the sheet do, with each tool.
+import ../rules/eraser
 import ../rules/sheet { Point, distance }
-import ../rules/stroke { Stroke }
 import ./drive
 import ./hunt
 import ./workshop
@@ -33,7 +33,7 @@ pub live is_pressed = not @trail.is_empty()
 
 // The gears that the eraser has passed over, which go when it's lifted.
 pub live doomed = if @tool == :eraser {
-  Set.of(Stroke(@trail).points.filter_map(point => workshop.machine.gear_at(point)))
+  eraser.gears_under(workshop.machine, @trail)
 } else {
   Set<Size>()
 }
