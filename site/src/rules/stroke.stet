@@ -23,7 +23,7 @@ fn measured(rough: [Point]) -> Stroke {
   Stroke { points, room }
 }
 
-fn evenly_spaced(trail: [Point]) -> List<Point> {
+pub fn evenly_spaced(trail: [Point]) -> List<Point> {
   var last = trail.first() else return []
   var points: List<Point> = [last]
   for next in trail {
