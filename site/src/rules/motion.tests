@@ -85,3 +85,15 @@ test "a new train doesn't take over the motion of one that had its number" {
   carried = motion.carried(before, after)
   expect carried.ticks(after.gears[0]) == 0 and carried.rates(after) == [0]
 }
+
+test "gears that are meshed stay tooth for tooth, and hardly move, as their train is joined to another" {
+  before = row([0, 1, 3, 4])
+  var motion = Motion()
+  motion.push(before.gears[0], 1234)
+  motion.push(before.gears[2], -4321)
+  after = before.plus(Gear { wheel: Wheel { x: 1880, y: 1000, teeth: 10 }, phase: 250 })
+  carried = motion.carried(before, after)
+  moved = List.filled_by(4, i => carried.ticks(after.gears[i]) - motion.ticks(before.gears[i]))
+  expect moved[..2] == [0, 0]
+  expect moved[2] == -moved[3] and moved[2].abs() <= 500
+}
