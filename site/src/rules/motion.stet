@@ -99,6 +99,13 @@ pub fn Motion.carried(self, before: Machine, after: Machine) -> Motion {
     }
   }
 
+  // No change jolts a gear by more than the half tooth that it may take to fit a new neighbor.
+  claim every gear in after.gears {
+    every former in before.gears {
+      if former.wheel == gear.wheel { (result.turned(gear) - @turned(former)).abs() <= 500 }
+    }
+  }
+
   var trains = Map<Size, Train>()
   for count, gear in after.gears {
     invariant every i in 0..count {

@@ -1,4 +1,4 @@
-import ./gear { Spin }
+import ./gear { Phase, Spin }
 import ./wheel { Wheel }
 
 // Wheels of ten teeth, in a row. Those in neighboring places mesh.
@@ -96,4 +96,37 @@ test "gears that are meshed stay tooth for tooth, and hardly move, as their trai
   moved = List.filled_by(4, i => carried.ticks(after.gears[i]) - motion.ticks(before.gears[i]))
   expect moved[..2] == [0, 0]
   expect moved[2] == -moved[3] and moved[2].abs() <= 500
+}
+
+type Place = Int where 0 <= it < 8
+
+test "meshed gears move tooth for tooth through any change, and through its undoing" (
+  steps: [(Place, Phase, Spin, i16)],
+) {
+  var machine = Machine(), motion = Motion()
+  for (place, phase, spin, push) in steps {
+    wheel = Wheel { x: 1000 + 440 * place, y: 1000, teeth: 10 }
+    changed = if machine.gears.find_where(gear => gear.wheel == wheel) is some(index) {
+      machine.without(index)
+    } else {
+      machine.plus(Gear { wheel, phase, spin })
+    }
+
+    for next in [changed, copy machine, changed] {
+      carried = motion.carried(machine, next)
+      var moved = Map<Int, Int>()
+      for former in machine.gears {
+        gear = next.gears.first_where(other => other.wheel == former.wheel) else continue
+        moved[former.wheel.x] = carried.ticks(gear) - motion.ticks(former)
+      }
+
+      for x, ticks in moved {
+        if moved.get(x + 440) is some(neighbor) { expect neighbor == -ticks }
+      }
+
+      machine = next
+      motion = carried
+      if machine.gears.last() is some(gear) { motion.push(gear, Int(push)) }
+    }
+  }
 }
