@@ -2,7 +2,7 @@
 // The laws measure for themselves, in plain numbers, so that a slip in wheel.stet can't bend them.
 import ./linkage { Chain, are_linked, is_chain, leads }
 import ./machine { Machine, closes_loop, is_part_of, is_unmoved }
-import ./motion { Motion }
+import ./motion { Motion, have_same_leads }
 import ./wheel { Wheel, are_meshed }
 
 // The square of the distance between two axles.
@@ -26,8 +26,8 @@ pub proof fn a_mesh_is_pitch_circles_that_touch(a: Wheel, b: Wheel) {
     == (span_squared_with(0, a, b) <= span_squared(a, b) <= span_squared_with(4, a, b))
 }
 
-// `earlier` and `later` are any two moments, whatever the motor, a hand or an undo has done. In
-// between, a gear makes `ticks / (1000 × teeth)` turns, so equal and opposite ticks are turns in
+// `earlier` and `later` are any two moments of one machine, whatever the motor or a hand has done.
+// In between, a gear makes `ticks / (1000 × teeth)` turns, so equal and opposite ticks are turns in
 // the inverse ratio of the tooth counts, with no rounding.
 pub proof fn meshed_gears_turn_oppositely_at_the_ratio_of_their_teeth(
   machine: Machine,
@@ -36,7 +36,7 @@ pub proof fn meshed_gears_turn_oppositely_at_the_ratio_of_their_teeth(
   earlier: Motion,
   later: Motion,
 ) {
-  require i < machine.gears.size, j < machine.gears.size
+  require i < machine.gears.size, j < machine.gears.size, have_same_leads(earlier, later)
 
   spec a = machine.gears[i]
   spec b = machine.gears[j]
@@ -44,7 +44,7 @@ pub proof fn meshed_gears_turn_oppositely_at_the_ratio_of_their_teeth(
   spec b_moved = later.turned(b) - earlier.turned(b)
   claim if are_meshed(a.wheel, b.wheel) { a_moved == -b_moved }
   claim a.ticks_per_turn() * b.wheel.teeth == b.ticks_per_turn() * a.wheel.teeth
-  claim (a_moved == 0) == (later.travel(a) == earlier.travel(a))
+  claim (a_moved == 0) == (later.train_travel(a) == earlier.train_travel(a))
 }
 
 pub proof fn unmeshed_gears_never_overlap(machine: Machine, i: Size, j: Size) {

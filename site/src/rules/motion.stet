@@ -1,6 +1,7 @@
 // How far each train has moved. A train has one position, so its gears can't get out of step.
-import ./gear { Gear, is_angle_of }
+import ./gear { Gear, is_angle_of, ticks_per_tooth }
 import ./machine { Machine }
+import ./wheel { Wheel }
 
 // The motor's speed, in ticks a second.
 pub const cruise = 2500
@@ -13,15 +14,31 @@ const crawl = 60.0
 
 data Train { travel: Int = 0, speed: F64 = 0.0 }
 
-pub type Motion { trains: Map<Size, Train> }
+pub type Motion {
+  trains: Map<Size, Train>,
+  // How many whole teeth a gear is ahead of its train, having turned apart from it before a join.
+  leads: Map<Wheel, Int> = Map(),
+}
 
 pub fn Motion.new() -> Motion { Motion { trains: Map() } }
 
-pub fn Motion.travel(self, gear: Gear) -> Int { @trains.get(gear.train)?.travel else 0 }
+pub fn Motion.lead(self, wheel: Wheel) -> Int { @leads.get(wheel) else 0 }
+
+pub fn Motion.train_travel(self, gear: Gear) -> Int { @trains.get(gear.train)?.travel else 0 }
+
+fn Motion.travel(self, gear: Gear) -> Int {
+  @train_travel(gear) + @lead(gear.wheel) * ticks_per_tooth
+}
+
+// This is true of any two moments with no change to the machine between them.
+pub spec fn have_same_leads(earlier: Motion, later: Motion) -> Bool {
+  every wheel: Wheel { later.lead(wheel) == earlier.lead(wheel) }
+}
 
 // How many ticks clockwise a gear has turned. The laws are about this, and it can't overflow.
 pub spec fn Motion.turned(self, gear: Gear) -> Int {
-  if gear.spin == :clockwise { gear.phase + @travel(gear) } else { gear.phase - @travel(gear) }
+  forward = @train_travel(gear) + 1000 * @lead(gear.wheel)
+  if gear.spin == :clockwise { gear.phase + forward } else { gear.phase - forward }
 }
 
 fn Motion.ticks(self, gear: Gear) -> Int { gear.ticks(@travel(gear)) }
@@ -39,6 +56,7 @@ pub spec fn Motion.is_at_rest(self, gear: Gear) -> Bool {
 
 // The motor turns its gear clockwise. The train of the gear that's `held` moves only by hand.
 pub fn Motion.advance(edit self, seconds: F64, driven: Gear?, held: Gear?) {
+  claim have_same_leads(old self, self)
   claim if held is some(gear) { @turned(gear) == old @turned(gear) }
 
   // Nothing but the motor can start a train.
@@ -70,6 +88,7 @@ pub fn Motion.advance(edit self, seconds: F64, driven: Gear?, held: Gear?) {
 
 // Turns a gear clockwise by hand. Quick pushes add up to a speed, which it keeps when it's let go.
 pub fn Motion.push(edit self, gear: Gear, ticks: Int) {
+  claim have_same_leads(old self, self)
   claim @turned(gear) == old @turned(gear) + ticks
   claim every other: Gear {
     if other.train != gear.train {
@@ -106,7 +125,7 @@ pub fn Motion.carried(self, before: Machine, after: Machine) -> Motion {
     }
   }
 
-  var trains = Map<Size, Train>()
+  var trains = Map<Size, Train>(), leads = Map<Wheel, Int>()
   for count, gear in after.gears {
     invariant every i in 0..count {
       if (any former in before.gears { former.wheel == after.gears[i].wheel }) {
@@ -116,18 +135,46 @@ pub fn Motion.carried(self, before: Machine, after: Machine) -> Motion {
 
     invariant every number, _ in trains {
       any i in 0..count {
-        after.gears[i].train == number and goes_on(after.gears[i], Motion { trains }, before, self)
+        after.gears[i].train == number
+          and goes_on(after.gears[i], Motion { trains, leads }, before, self)
       }
     }
 
-    if trains.has(gear.train) { continue }
+    invariant every i in 0..count {
+      every former in before.gears {
+        if former.wheel == after.gears[i].wheel {
+          (Motion { trains, leads }.turned(after.gears[i]) - @turned(former)).abs() <= 500
+        }
+      }
+    }
+
     former = before.gears.first_where(other => other.wheel == gear.wheel) else continue
-    speed = @trains.get(former.train)?.speed else 0.0
-    trains[gear.train] = Train {
-      travel: gear.spin.signed(@ticks(former) - gear.phase),
-      speed: if former.spin == gear.spin { speed } else { -speed },
+
+    // No two gears of a machine have the same wheel.
+    prove every other in before.gears {
+      if other.wheel == gear.wheel { other == former }
+    }
+
+    prove every i in 0..count { after.gears[i].wheel != gear.wheel }
+    spec so_far = Motion { trains, leads }
+    travel = gear.spin.signed(@ticks(former) - gear.phase)
+    if not trains.has(gear.train) {
+      speed = @trains.get(former.train)?.speed else 0.0
+      trains[gear.train] = Train {
+        travel,
+        speed: if former.spin == gear.spin { speed } else { -speed },
+      }
+    }
+
+    ahead = travel - trains[gear.train].travel
+    leads[gear.wheel] = (ahead + ticks_per_tooth / 2).floor_div(ticks_per_tooth)
+    prove (Motion { trains, leads }.turned(gear) - @turned(former)).abs() <= 500
+    prove every i in 0..count {
+      if so_far.trains.has(after.gears[i].train) {
+        Motion { trains, leads }.turned(after.gears[i]) == so_far.turned(after.gears[i])
+      }
     }
   }
 
-  Motion { trains }
+  Motion { trains, leads }
 }

@@ -31,11 +31,9 @@ fn two_moving_lines() -> BrowserTab {
   tab
 }
 
-// The left line has the four oldest gears. Timing it to another train may skip one by a whole
-// tooth.
+// The left line has the four oldest gears.
 fn is_oldest_train_unmoved(before: [DrawnGear], after: [DrawnGear]) -> Bool {
-  turned = teeth_turned(before[..4], after[..4])
-  turned[0] == 0.0 and turned.all(teeth => teeth.is_near(teeth.round(), 0.002))
+  before[..4] == after[..4]
 }
 
 test "two moving trains are in step as soon as they're joined, and each is after an undo and a redo" {
@@ -50,6 +48,7 @@ test "two moving trains are in step as soon as they're joined, and each is after
   joined = drawn_gears(tab)
   expect contacts(joined).size == joined.size - 1 and tab.count(css(".idle")) == 0
   expect is_oldest_train_unmoved(before, joined)
+  expect turned_in_step(before, joined[..before.size]).all(teeth => teeth.abs() <= 0.502)
   expect watch(tab).all(teeth => teeth.abs() > 0.35)
 
   running = drawn_gears(tab)
