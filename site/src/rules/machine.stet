@@ -199,6 +199,8 @@ fn joined(gear: Gear, contact: Gear, added: Gear) -> Gear {
 // Like `plus`, but it times the new gear to the oldest one that it meshes with.
 pub fn Machine.plus_wheel(self, wheel: Wheel) -> Machine {
   claim never panics
+  claim if succeeds { result.gears.size == @gears.size + 1 }
+  claim if succeeds { result.gears[@gears.size].wheel == wheel }
 
   neighbor = @gears.first_where(gear => are_meshed(gear.wheel, wheel))
   @plus(neighbor.map(found => Gear.driven_by(found, wheel)) else Gear { wheel })

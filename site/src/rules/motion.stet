@@ -110,6 +110,7 @@ pub spec fn goes_on(gear: Gear, motion: Motion, before: Machine, earlier: Motion
 
 // After a change to the machine, the oldest gear of each train goes on just as it was.
 pub fn Motion.carried(self, before: Machine, after: Machine) -> Motion {
+  // Some gear of each train keeps its angle. That it's the oldest, and its speed, are only tested.
   claim every gear in after.gears {
     if (any former in before.gears { former.wheel == gear.wheel }) {
       any other in after.gears {
