@@ -152,6 +152,7 @@ pub proof fn erasing_jolts_no_gear(
       were_one_train(before, after.gears[i].wheel, after.gears[j].wheel)
     }
   } by {
+    // Gears of one train have such a chain.
     a_train_is_the_gears_that_meshes_join(after, i, j)
   }
 

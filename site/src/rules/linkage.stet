@@ -69,14 +69,18 @@ pub proof fn merged_trains_are_linked(before: [Gear], after: [Gear]) {
       }
     }
   } by {
-    // The chain to the newest gear, and then the chain back.
+    // The chain to the newest gear.
     a_mesh_links(after, contact, newest)
     links_join(after, i, contact, newest)
     a_mesh_links(after, newest, contact)
+
+    // And the chain back.
     links_join(after, newest, contact, i)
   }
 
   linked_to_itself(after, newest)
+
+  // That's every gear of the merged train.
   prove every i in 0..after.size {
     if after[i].train == after[newest].train {
       are_linked(after, i, newest) and are_linked(after, newest, i)
@@ -91,6 +95,7 @@ pub proof fn merged_trains_are_linked(before: [Gear], after: [Gear]) {
       }
     }
   } by {
+    // One chain leads there, and another leads on.
     links_join(after, i, newest, j)
   }
 }
