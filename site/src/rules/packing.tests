@@ -362,3 +362,10 @@ test "every mark is by the line, even if that goes off the sheet and back" {
 
   expect count > 50
 }
+
+test "a line that wobbles over the edge of the sheet is still one train" {
+  (middle, swing, rate) = (each(0.0, 60.0, 140.0), each(50.0, 120.0, 200.0), each(10.0, 25.0, 50.0))
+  trail =
+    curve(along => sheet.point(1000.0 + 9000.0 * along, middle + swing * (rate * along).sin()))
+  expect train_count(drawn([trail]).machine) == 1
+}
