@@ -81,10 +81,10 @@ fn Packer.step(edit self) {
     @meet(gear)
   } else if @machine.gears_near(point, elbow_room).first() is some(gear) {
     @pass_by(gear, point)
-  } else if sheet.has(point) {
+  } else if sheet.has(point) or not @machine.gears_near(point, long_snap).is_empty() {
     @grow_chain()
   } else {
-    // Off the sheet the chain ends, so there's nothing to join where the line comes back.
+    // Well off the sheet the chain ends, so there's nothing to join where the line comes back.
     @links = []
   }
 }
