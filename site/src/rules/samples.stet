@@ -18,6 +18,24 @@ pub fn Sample.machine(self) -> Machine {
   built
 }
 
+// Whether New could make these very gears again.
+pub fn is_sample(machine: Machine) -> Bool {
+  Sample.all.any(sample => have_same_gears(machine, sample.machine()))
+}
+
+// Only places and sizes count, since a line that's drawn and then erased can change the rest.
+fn have_same_gears(a: Machine, b: Machine) -> Bool {
+  claim result == (has_every_gear_of(a, b) and has_every_gear_of(b, a))
+
+  Set.of(a.gears.map(gear => gear.wheel)) == Set.of(b.gears.map(gear => gear.wheel))
+}
+
+spec fn has_every_gear_of(machine: Machine, other: Machine) -> Bool {
+  every wanted in other.gears {
+    any gear in machine.gears { gear.wheel == wanted.wheel }
+  }
+}
+
 fn Sample.trails(self) -> List<List<Point>> {
   match self {
     :blank => []

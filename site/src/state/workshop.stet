@@ -120,6 +120,8 @@ pub fn erase(doomed: Set<Size>) {
   change(@invention.rebuilt(left))
 }
 
+pub fn has_own_drawing() -> Bool { not samples.is_sample(@machine) }
+
 pub fn start_over(sample: Sample) {
   tools.choose(:pen)
   change(Invention(sample.machine(), new_seed()))
