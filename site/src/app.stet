@@ -17,6 +17,7 @@ view Page() {
     <Header/>
     <Board/>
     <Toolbox/>
+    <dialog.ConfirmDialog/>
     <toasts.ToastList/>
     <tooltips.Tooltips/>
   </main>

@@ -120,7 +120,11 @@ pub fn erase(doomed: Set<Size>) {
   change(@invention.rebuilt(left))
 }
 
-pub fn has_own_drawing() -> Bool { not samples.is_sample(@machine) }
+pub fn has_own_drawing() -> Bool {
+  // A tab that was asleep may have missed a drawing that another one saved.
+  @saved.read_again()
+  not samples.is_sample(@machine)
+}
 
 pub fn start_over(sample: Sample) {
   tools.choose(:pen)

@@ -38,10 +38,28 @@ pub view Header() {
 }
 
 view SheetButtons() {
+  // This belongs to the view, so the question goes if a friend's link takes the sheet's place.
+  action ask_to_start_over(sample: Sample) {
+    skip if running
+
+    if workshop.has_own_drawing() {
+      is_agreed = await dialog.confirm(
+        "Replace your drawing?",
+        detail: "Only one sheet is kept. Share makes a link that would keep this one.",
+        accept: "Replace",
+        decline: "Keep it",
+        is_destructive: true,
+      )
+      if not is_agreed { return }
+    }
+
+    workshop.start_over(sample)
+  }
+
   <menus.Menu>
     view label() { "New" }
     for sample in Sample.all {
-      <menus.MenuItem on.click={workshop.start_over(sample)}>{sample.label}</menus.MenuItem>
+      <menus.MenuItem on.click={ask_to_start_over(sample)}>{sample.label}</menus.MenuItem>
     }
   </menus.Menu>
   <IconButton
