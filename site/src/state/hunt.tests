@@ -1,0 +1,61 @@
+// Hunting for the plug and hiding the cord again leave the machine as it was wired.
+import test_tabs { BrowserTab, css, wait }
+import ../helpers { blank_sheet, drag, drawn_gears, place_of, watch }
+
+with test_tabs
+
+type Player = maker | friend
+
+// The short line is wired, though the long one has more gears.
+fn two_lines(player: Player) -> BrowserTab {
+  tab = blank_sheet()
+  tab.set_frame_rate(10)
+  drag(tab, [(1500, 1500), (10500, 1500)])
+  drag(tab, [(2000, 5000), (5000, 5000)])
+  tab.click("Wire")
+  drag(tab, [(2000, 5000)])
+  if player == :maker { return tab }
+
+  tab.click("Share")
+  link = tab.value("Link").cut('#').1 else ""
+  tab.close()
+  friend = blank_sheet(browser: "friend")
+  friend.set_frame_rate(10)
+  friend.visit("/#{link}")
+  friend
+}
+
+// The first click only brings the lens there, if it was far away.
+fn unplug(tab: BrowserTab, appliance: Str) {
+  for _ in 0..2 { drag(tab, [place_of(tab, ".{appliance} .outlet")]) }
+}
+
+fn routes(tab: BrowserTab) -> List<Text?> {
+  ["motor", "lamp", "kettle", "radio"].map(
+    name => tab.attribute(css(".x-ray .{name} > .cord"), "d")
+  )
+}
+
+test "Hide it again lays new cords and puts the plugs back, and the same gears turn the same way" {
+  set_time_limit(240s)
+  tab = two_lines(each(Player.maker, Player.friend))
+  gears = drawn_gears(tab).map(gear => (gear.place, gear.teeth))
+  expect gears.size == 14 and gears[10].0 == (2000, 5000)
+  tab.click("Hunt")
+  unplug(tab, "lamp")
+  for _ in 0..5 {
+    before = routes(tab)
+    unplug(tab, "motor")
+    expect tab.count(css(".pulled")) > 0
+    tab.click("Hide it again")
+    expect place_of(tab, ".motor .appliance") == (2000, 5000)
+    expect tab.count(css(".pulled")) == 0
+    for i, route in routes(tab) { expect route != before[i] }
+    expect tab.count(css(".gear.idle")) == 10
+      and tab.count(css(".gear.idle:nth-child(-n+10)")) == 10
+    wait(1s)
+    expect watch(tab)[10] > 0.3
+  }
+
+  expect drawn_gears(tab).map(gear => (gear.place, gear.teeth)) == gears
+}
