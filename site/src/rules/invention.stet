@@ -52,3 +52,11 @@ pub fn Invention.rebuilt(self, machine: Machine) -> Invention {
   wheel = @driven_gear()?.wheel
   Invention(machine, @seed, driver: machine.gears.find_where(gear => gear.wheel == wheel))
 }
+
+// The cords are laid by another seed, and the same gears go on turning the same way.
+pub fn Invention.hidden_again(self, seed: u16) -> Invention {
+  claim result.machine == @machine and result.driven_gear() == @driven_gear()
+  claim result.seed != @seed
+
+  Invention(@machine, seed)
+}

@@ -19,6 +19,8 @@ pub fn plug_at(point: Point) -> Cord? {
 }
 
 pub fn pull(point: Point) {
+  claim workshop.invention == old workshop.invention
+
   if not @is_solved and plug_at(point) is some(cord) { @pulled.push(cord.appliance) }
 }
 

@@ -76,9 +76,7 @@ pub fn release(input: Input) {
   match @tool {
     :pen => workshop.draw(@trail)
     :eraser => workshop.erase(@doomed)
-    :cord => if workshop.machine.gear_at(@pointer) is some(gear) {
-      workshop.hide_cord(driver: gear)
-    }
+    :cord => if workshop.machine.gear_at(@pointer) is some(gear) { workshop.wire(gear) }
     :hand => {}
     :lens => if @is_aimed and distance(@trail[0], @pointer) < click_slop { hunt.pull(@pointer) }
   }

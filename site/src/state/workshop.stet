@@ -109,7 +109,9 @@ pub fn draw(trail: [Point]) {
   @meetings = packed.meetings
 }
 
-pub fn hide_cord(driver: Size? = none) { change(Invention(@machine, new_seed(), driver: driver)) }
+pub fn wire(gear: Size) { change(Invention(@machine, new_seed(), driver: gear)) }
+
+pub fn hide_cord() { change(@invention.hidden_again(new_seed())) }
 
 pub fn erase(doomed: Set<Size>) {
   var left = copy @machine
