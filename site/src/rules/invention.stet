@@ -58,5 +58,5 @@ pub fn Invention.hidden_again(self, seed: u16) -> Invention {
   claim result.machine == @machine and result.driven_gear() == @driven_gear()
   claim result.seed != @seed
 
-  Invention(@machine, seed)
+  Invention { ..self, seed: if seed == @seed { seed +% 1 } else { seed } }
 }
