@@ -26,6 +26,12 @@ pub fn drag(tab: BrowserTab, places: [(Int, Int)]) {
   tab.pointer_up()
 }
 
+// Draws a loop that would have jammed, apart from the driven gear. That gives the longest message.
+pub fn draw_idle_loop(tab: BrowserTab) {
+  drag(tab, [(1500, 1500)])
+  drag(tab, [(5000, 4500), (6900, 4500), (5950, 2855), (5000, 4500)])
+}
+
 // The numbers in a transform such as "translate(10 20)".
 pub fn transform_of(tab: BrowserTab, selector: Str) -> List<F64> {
   transform = tab.attribute(css(selector), "transform") else panic("it has no transform")

@@ -1,6 +1,6 @@
 // What the page shows and says when a line makes a loop.
 import test_tabs { BrowserTab, css }
-import ../helpers { blank_sheet, contacts, drag, drawn_gears }
+import ../helpers { blank_sheet, contacts, drag, draw_idle_loop, drawn_gears }
 
 with test_tabs
 
@@ -48,4 +48,13 @@ test "a loop says so if its count had to change, and otherwise says nothing of i
   gears = drawn_gears(tab)
   expect gears.size % 2 == 0 and contacts(gears).size == gears.size
   expect message(tab) == [said] and tab.count(css(".gap")) == 0
+}
+
+test "a changed count is told first, and then the gears that are standing still" {
+  set_time_limit(120s)
+  tab = blank_sheet()
+  draw_idle_loop(tab)
+  expect message(tab) == [
+    "An odd number of gears would have jammed that loop, so it got an even number. 7 gears are standing still. Draw a line from there to a moving gear.",
+  ]
 }
