@@ -1,5 +1,6 @@
 // A line that says what has just happened, or what to try next.
 import ../rules/cords { Appliance }
+import ../rules/packing { Meeting }
 import ../state/hunt
 import ../state/tools
 import ../state/workshop
@@ -22,9 +23,10 @@ fn advice() -> Text {
     return "You found the plug in {hunt.pulled.size.with_noun("try", "tries")}!"
   }
 
+  news = pen_advice(workshop.meetings, workshop.found_no_room, workshop.idle_count)
   match tools.tool {
-    :pen => pen_advice()
-    :eraser if workshop.idle_count > 0 => pen_advice()
+    :pen => news
+    :eraser if workshop.idle_count > 0 => news
     :eraser => "Click a gear or rub over several to take them out."
     :cord => "No peeking, friends. Click the gear that the cord should drive."
     :hand if workshop.is_visiting => "They say it runs forever. Turn any gear, or hunt for a plug."
@@ -33,14 +35,14 @@ fn advice() -> Text {
   }
 }
 
-fn pen_advice() -> Text {
-  if workshop.meetings.any(meeting => meeting is :gap(_)) {
+fn pen_advice(meetings: [Meeting], found_no_room: Bool, idle_count: Int) -> Text {
+  if meetings.any(meeting => meeting is :gap(_)) {
     "No gears would fit and turn at the red mark, so there's a gap."
-  } else if workshop.found_no_room {
+  } else if found_no_room {
     "There's no room for another gear along that line."
-  } else if workshop.idle_count > 0 {
-    "{workshop.idle_count.with_noun("gear is", "gears are")} standing still. Draw a line from there to a moving gear."
-  } else if workshop.meetings.has(:recounted) {
+  } else if idle_count > 0 {
+    "{idle_count.with_noun("gear is", "gears are")} standing still. Draw a line from there to a moving gear."
+  } else if meetings.has(:recounted) {
     "An odd number of gears would have jammed that loop, so it got an even number."
   } else {
     "Draw any line, and it fills with gears. Touch an old line to mesh with it."

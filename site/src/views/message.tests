@@ -1,6 +1,7 @@
 // What the page shows and says when a line makes a loop.
 import test_tabs { BrowserTab, css }
 import ../helpers { blank_sheet, contacts, drag, draw_idle_loop, drawn_gears }
+import ../rules/sheet { point }
 
 with test_tabs
 
@@ -57,4 +58,20 @@ test "a changed count is told first, and then the gears that are standing still"
   expect message(tab) == [
     "An odd number of gears would have jammed that loop, so it got an even number. 7 gears are standing still. Draw a line from there to a moving gear.",
   ]
+}
+
+test "whatever a line meets, a gap is told alone, and otherwise no news of it hides other news" {
+  kinds = [Meeting.linked, Meeting.closed, Meeting.recounted, Meeting.gap(point(0.0, 0.0))]
+  for first in kinds {
+    for second in kinds {
+      for idle_count in 0..=2 {
+        meetings = [first, second]
+        said = pen_advice(meetings, false, idle_count)
+        has_gap = meetings.has(kinds[3])
+        expect said.starts_with("No gears would fit") == has_gap
+        expect said.starts_with("An odd number") == (not has_gap and meetings.has(:recounted))
+        expect said.ends_with("to a moving gear.") == (not has_gap and idle_count > 0)
+      }
+    }
+  }
 }
