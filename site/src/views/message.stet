@@ -37,16 +37,25 @@ fn advice() -> Text {
 
 fn pen_advice(meetings: [Meeting], found_no_room: Bool, idle_count: Int) -> Text {
   if meetings.any(meeting => meeting is :gap(_)) {
-    "No gears would fit and turn at the red mark, so there's a gap."
-  } else if found_no_room {
-    "There's no room for another gear along that line."
-  } else if idle_count > 0 {
-    "{idle_count.with_noun("gear is", "gears are")} standing still. Draw a line from there to a moving gear."
-  } else if meetings.has(:recounted) {
-    "An odd number of gears would have jammed that loop, so it got an even number."
-  } else {
-    "Draw any line, and it fills with gears. Touch an old line to mesh with it."
+    return "No gears would fit and turn at the red mark, so there's a gap."
   }
+
+  if found_no_room { return "There's no room for another gear along that line." }
+  var news = List<Text>()
+  if meetings.has(:recounted) {
+    news.push("An odd number of gears would have jammed that loop, so it got an even number.")
+  }
+
+  if idle_count > 0 {
+    news.push("{idle_count.with_noun("gear is", "gears are")} standing still.")
+    news.push("Draw a line from there to a moving gear.")
+  }
+
+  if news.is_empty() {
+    return "Draw any line, and it fills with gears. Touch an old line to mesh with it."
+  }
+
+  news.join(" ")
 }
 
 table hunt_advice(last_pulled: Appliance?) -> Str {
