@@ -133,3 +133,16 @@ test "a gear that the eraser has turned red is erased, though the rub turns back
   tab.pointer_up()
   expect drawn_gears(tab).map(gear => gear.place) == gears[1..].map(gear => gear.place)
 }
+
+test "a line along the bottom of the sheet leaves the caption clear" {
+  set_time_limit(120s)
+  (tab, seen) = in_either_window()
+  drag(tab, [(1000, seen.1 - 400), (seen.0 - 1000, seen.1 - 400)])
+  if seen.0 == 12000 { expect gear_count(tab) == 15 }
+  (paper, caption) = (tab.bounding_box(css("#sheet")), tab.bounding_box(css(".caption")))
+  for i, gear in drawn_gears(tab) {
+    (_, y) = seen_at(tab, ".gear:nth-child({i + 1}) > circle:last-child", seen)
+    lowest_tooth = y + F64(22 * gear.teeth + 36)
+    expect paper.y + lowest_tooth / F64(seen.1) * paper.height <= caption.y
+  }
+}
