@@ -1,7 +1,13 @@
 .desk {
+  --caption-size: clamp(0.75rem, 2.2vmin, 1.5rem);
+  --caption-row: calc(1.5 * var(--caption-size));
   container-type: size;
   display: grid;
-  place-items: center;
+
+  /* The caption's row is fixed, so that the sheet stays put. A second line uses the padding. */
+  grid-template: auto var(--caption-row) / minmax(0, 1fr);
+  place-items: start center;
+  align-content: center;
   overflow: hidden;
   padding: 0.9rem;
   background:
@@ -13,7 +19,7 @@
 .paper {
   container-type: size;
   position: relative;
-  width: min(100cqw, 100cqh * 5 / 3);
+  width: min(100cqw, (100cqh - var(--caption-row)) * 5 / 3);
   aspect-ratio: 5 / 3;
   border-radius: 3px;
   color: var(--ink);
@@ -27,7 +33,7 @@
 }
 
 .paper.upright {
-  width: min(100cqw, 100cqh * 3 / 5);
+  width: min(100cqw, (100cqh - var(--caption-row)) * 3 / 5);
   aspect-ratio: 3 / 5;
 }
 
@@ -51,7 +57,19 @@
 
 .paper.unlit { background: #8b8068 }
 
-.caption { position: absolute; inset: auto 2.5cqmin 1.5cqmin; margin: 0; font: italic 3cqmin var(--serif); color: #5c503f }
+/* It lies over the cord and the lens, which can reach beyond the sheet. */
+.caption {
+  position: relative;
+  margin: 0.25em 0 0;
+  padding: 0.1em 0.6em;
+  border-radius: 2px;
+  font: italic var(--caption-size) / 1.05 var(--serif);
+  text-align: center;
+  color: var(--ink);
+  background: #ecdcb8;
+  user-select: none;
+  -webkit-user-select: none;
+}
 
 .stamp {
   position: absolute;

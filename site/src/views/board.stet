@@ -33,7 +33,6 @@ pub view Board() {
       class.upright={@is_upright}
       class.unlit={hunt.pulled.has(:lamp) and not hunt.is_solved}
     >
-      <Caption/>
       <svg
         id="sheet"
         class.on-plug={hunt.plug_at(tools.pointer) is not none}
@@ -61,9 +60,11 @@ pub view Board() {
       </svg>
       if hunt.is_solved { <p class="stamp">"Not perpetual"</p> }
     </div>
+    <Caption/>
   </div>
 }
 
+// A label below the sheet, where no gear or plug can be.
 view Caption() {
   live all = workshop.machine.gears
 
