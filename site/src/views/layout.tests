@@ -1,5 +1,6 @@
 // Where the parts of the page are, in windows of many sizes.
 import test_tabs { BoundingBox, BrowserTab, css, open_tab }
+import ../helpers { blank_sheet, drag, drawn_gears }
 
 with test_tabs
 
@@ -34,5 +35,25 @@ test "the whole caption shows beside the sheet, in a wide window or a tall one" 
 
     // That's a line of type that's large enough to read.
     expect box_of(tab, ".caption b").height >= 12.0
+  }
+}
+
+fn window(width: Int, height: Int) -> BoundingBox {
+  BoundingBox { x: 0.0, y: 0.0, width: F64(width), height: F64(height) }
+}
+
+test "a phone that's held sideways shows the tools, and a click puts a gear under it" {
+  set_time_limit(120s)
+  tab = blank_sheet()
+  for (width, height) in [(844, 390), (740, 340), (640, 320)] {
+    tab.resize(width, height)
+    expect tab.bounding_boxes(css(".tools button"))
+      .all(tool => is_inside(tool, window(width, height)))
+
+    // That was its width before the tools moved beside it.
+    if width == 844 { expect box_of(tab, "#sheet").width >= 378.7 }
+    drag(tab, [(6000, 3600)])
+    expect drawn_gears(tab).map(gear => gear.place) == [(6000, 3600)]
+    tab.click("Undo")
   }
 }
