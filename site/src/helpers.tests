@@ -32,6 +32,19 @@ pub fn draw_idle_loop(tab: BrowserTab) {
   drag(tab, [(5000, 4500), (6900, 4500), (5950, 2855), (5000, 4500)])
 }
 
+// The first click only brings the lens there, if it was far away.
+pub fn unplug(tab: BrowserTab, appliance: Str) {
+  for _ in 0..2 { drag(tab, [place_of(tab, ".{appliance} .outlet")]) }
+}
+
+// Closes the maker's tab, and opens its link in another browser.
+pub fn send_to_friend(tab: BrowserTab) -> BrowserTab {
+  tab.click("Share")
+  code = tab.value("Link").cut('#').1 else panic("the link has no machine")
+  tab.close()
+  open_tab("/#{code}", browser: "friend")
+}
+
 // The numbers in a transform such as "translate(10 20)".
 pub fn transform_of(tab: BrowserTab, selector: Str) -> List<F64> {
   transform = tab.attribute(css(selector), "transform") else panic("it has no transform")

@@ -1,6 +1,6 @@
 // Hunting for the plug and hiding the cord again leave the machine as it was wired.
 import test_tabs { BrowserTab, css, wait }
-import ../helpers { blank_sheet, drag, drawn_gears, place_of, watch }
+import ../helpers { blank_sheet, drag, drawn_gears, place_of, send_to_friend, unplug, watch }
 
 with test_tabs
 
@@ -9,25 +9,11 @@ type Player = maker | friend
 // The short line is wired, though the long one has more gears.
 fn two_lines(player: Player) -> BrowserTab {
   tab = blank_sheet()
-  tab.set_frame_rate(10)
   drag(tab, [(1500, 1500), (10500, 1500)])
   drag(tab, [(2000, 5000), (5000, 5000)])
   tab.click("Wire")
   drag(tab, [(2000, 5000)])
-  if player == :maker { return tab }
-
-  tab.click("Share")
-  link = tab.value("Link").cut('#').1 else ""
-  tab.close()
-  friend = blank_sheet(browser: "friend")
-  friend.set_frame_rate(10)
-  friend.visit("/#{link}")
-  friend
-}
-
-// The first click only brings the lens there, if it was far away.
-fn unplug(tab: BrowserTab, appliance: Str) {
-  for _ in 0..2 { drag(tab, [place_of(tab, ".{appliance} .outlet")]) }
+  if player == :maker { tab } else { send_to_friend(tab) }
 }
 
 fn routes(tab: BrowserTab) -> List<Text?> {
@@ -39,6 +25,7 @@ fn routes(tab: BrowserTab) -> List<Text?> {
 test "Hide it again lays new cords and puts the plugs back, and the same gears turn the same way" {
   set_time_limit(240s)
   tab = two_lines(each(Player.maker, Player.friend))
+  tab.set_frame_rate(10)
   gears = drawn_gears(tab).map(gear => (gear.place, gear.teeth))
   expect gears.size == 14 and gears[10].0 == (2000, 5000)
   tab.click("Hunt")

@@ -1,6 +1,6 @@
 // Where the parts of the page are, in windows of many sizes.
 import test_tabs { BoundingBox, BrowserTab, css, open_tab }
-import ../helpers { blank_sheet, drag, drawn_gears }
+import ../helpers { blank_sheet, drag, draw_idle_loop, drawn_gears, send_to_friend, unplug }
 
 with test_tabs
 
@@ -56,4 +56,61 @@ test "a phone that's held sideways shows the tools, and a click puts a gear unde
     expect drawn_gears(tab).map(gear => gear.place) == [(6000, 3600)]
     tab.click("Undo")
   }
+}
+
+// The wide ones are the smallest, the largest, and those on each side of a change of layout.
+fn windows() -> List<(Int, Int)> {
+  var sizes: List<(Int, Int)> = [(844, 390), (740, 340), (390, 800), (320, 568)]
+  for width in [640, 800, 801, 960, 961, 2560] {
+    for height in [320, 448, 449, width - 1] { sizes.push((width, height)) }
+  }
+
+  sizes
+}
+
+test "in any window, every part shows whole and none covers another, for the maker or a friend" {
+  set_time_limit(240s)
+  (is_friend, is_solved) = (each(false, true), each(false, true))
+  maker = blank_sheet()
+  draw_idle_loop(maker)
+  tab = if is_friend { send_to_friend(maker) } else { maker }
+  if is_solved {
+    tab.click("Hunt")
+    unplug(tab, "motor")
+    expect tab.is_visible("Hide it again")
+  }
+
+  tab.set_frame_rate(4)
+  for (width, height) in windows() {
+    tab.resize(width, height)
+    parts =
+      tab.bounding_boxes(css("h1, header button, #sheet, .caption, footer button, .message p"))
+    expect parts.size == (if is_friend { 9 } else { 15 }) + (if is_solved { 1 } else { 0 })
+    for i, part in parts {
+      expect is_inside(part, window(width, height))
+      expect not parts[..i].any(other => other.overlaps(shrunk(part)))
+    }
+
+    // The desk cuts off whatever is outside it.
+    desk = box_of(tab, ".desk")
+    expect is_inside(desk, window(width, height))
+    expect tab.bounding_boxes(css("#sheet, .caption")).all(part => is_inside(part, desk))
+    expect not box_of(tab, ".message p").overlaps(shrunk(desk))
+    expect not tab.overflows_horizontally(css("html, footer button, .message p"))
+    expect tab.texts(css(".tools button")).join(" ")
+      == if is_friend { "Turn Hunt" } else { "Draw Erase Wire Turn Hunt" }
+  }
+}
+
+test "the sheet stays put when the message and the caption change" {
+  set_time_limit(120s)
+  (width, height) = each((640, 320), (640, 449), (1280, 800))
+  tab = blank_sheet()
+  tab.resize(width, height)
+  sheet = box_of(tab, "#sheet")
+  draw_idle_loop(tab)
+  expect tab.has_text(css(".message"), "even number. 7 gears") and box_of(tab, "#sheet") == sheet
+  tab.click("Hunt")
+  unplug(tab, "motor")
+  expect tab.is_visible("Hide it again") and box_of(tab, "#sheet") == sheet
 }
