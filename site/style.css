@@ -42,3 +42,40 @@ h1 em { color: var(--brass) }
   .roomy { display: none }
   h1 { font-size: 1.3rem }
 }
+
+@media (max-width: 22rem) {
+  .actions { gap: 0.1rem }
+}
+
+/* A phone held sideways has no height to spare, so the tools and the message go beside the desk. */
+@media (orientation: landscape) and (max-height: 28rem) {
+  .workshop {
+    grid-template:
+      "header header header" auto
+      "tools desk message" 1fr
+      / auto minmax(0, 1fr) clamp(9rem, 21vw, 16rem);
+  }
+
+  .workshop > header { grid-area: header; justify-content: space-between }
+  .workshop > .desk { grid-area: desk }
+  .workshop > footer { display: contents }
+  .workshop .tools { grid-area: tools }
+  .workshop .message { grid-area: message }
+
+  .workshop :is(.tools, .message) {
+    flex-direction: column;
+    justify-content: center;
+    padding: 0 0.5rem;
+  }
+
+  .workshop .tools button {
+    flex: none;
+    flex-direction: row;
+    justify-content: start;
+    gap: 0.4rem;
+    padding: 0 0.6rem;
+  }
+
+  .workshop .message p { flex: none; font-size: 0.95rem; text-align: center }
+  .toasts { --toasts-inset: auto 0.5rem 0.5rem auto }
+}

@@ -1,10 +1,17 @@
 // Steps and questions that the page's tests share. They go only by what the page has drawn.
-import test_tabs { BrowserTab, css, open_tab, wait }
+import test_tabs { BrowserTab, css, open_blank_tab, wait }
 import ./art/shapes
 import ./rules/sheet
 
-pub fn blank_sheet(browser: Str = "tab") -> BrowserTab {
-  tab = open_tab("/", browser: browser)
+fn open_on_device(address: Str, browser: Str, has_touch: Bool) -> BrowserTab {
+  tab = open_blank_tab(browser: browser)
+  if has_touch { tab.add_touch_screen() }
+  tab.visit(address)
+  tab
+}
+
+pub fn blank_sheet(browser: Str = "tab", has_touch: Bool = false) -> BrowserTab {
+  tab = open_on_device("/", browser, has_touch)
   tab.click("New")
   tab.click("Blank sheet")
   tab
@@ -38,11 +45,11 @@ pub fn unplug(tab: BrowserTab, appliance: Str) {
 }
 
 // Closes the maker's tab, and opens its link in another browser.
-pub fn send_to_friend(tab: BrowserTab) -> BrowserTab {
+pub fn send_to_friend(tab: BrowserTab, has_touch: Bool = false) -> BrowserTab {
   tab.click("Share")
   code = tab.value("Link").cut('#').1 else panic("the link has no machine")
   tab.close()
-  open_tab("/#{code}", browser: "friend")
+  open_on_device("/#{code}", "friend", has_touch)
 }
 
 // The numbers in a transform such as "translate(10 20)".

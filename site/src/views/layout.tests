@@ -71,9 +71,12 @@ fn windows() -> List<(Int, Int)> {
 test "in any window, every part shows whole and none covers another, for the maker or a friend" {
   set_time_limit(240s)
   (is_friend, is_solved) = (each(false, true), each(false, true))
-  maker = blank_sheet()
+
+  // A touch screen gets larger buttons.
+  has_touch = each(false, true)
+  maker = blank_sheet(has_touch: has_touch)
   draw_idle_loop(maker)
-  tab = if is_friend { send_to_friend(maker) } else { maker }
+  tab = if is_friend { send_to_friend(maker, has_touch: has_touch) } else { maker }
   if is_solved {
     tab.click("Hunt")
     unplug(tab, "motor")

@@ -9,3 +9,8 @@ footer { display: flex; align-items: center; gap: 0.4rem 1.25rem; height: 4.5rem
   footer { flex-direction: column-reverse; align-items: stretch; height: 7.75rem; padding: 0.4rem 0.75rem }
   .tools button { flex: 1; flex-direction: column; gap: 0.1rem; height: auto; min-width: 0; padding: 0.35rem 0 }
 }
+
+/* Here the longest message takes four lines. */
+@media (max-width: 26rem) {
+  footer { height: 9rem }
+}
