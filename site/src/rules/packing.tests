@@ -369,3 +369,30 @@ test "a line that wobbles over the edge of the sheet is still one train" {
     curve(along => sheet.point(1000.0 + 9000.0 * along, middle + swing * (rate * along).sin()))
   expect train_count(drawn([trail]).machine) == 1
 }
+
+// The sum was taken before there were belts.
+test "without belts, strokes give the very gears and news that they always have" {
+  set_time_limit(120s)
+  var rng = random.new(11), sum = 0
+  for _ in 0..40 {
+    var machine = Machine()
+    for trail in [
+      scribble(edit rng),
+      zigzag(edit rng, 2),
+      zigzag(edit rng, 4),
+      scribble(edit rng),
+    ] {
+      packed = pack(machine, trail)
+      machine = packed.machine
+      var numbers: List<Int> = [packed.meetings.count(meeting => meeting == :recounted)]
+      numbers.push(marks(packed).size)
+      for gear in machine.gears {
+        numbers.extend([gear.wheel.x, gear.wheel.y, gear.wheel.teeth, gear.ticks(1), gear.train])
+      }
+
+      for number in numbers { sum = (sum * 31 + number).floor_mod(1_000_000_007) }
+    }
+  }
+
+  expect sum == 979_667_406
+}
