@@ -1,5 +1,6 @@
 // The brief's rules in its own terms. Each is proved of every Machine, and none of this is built.
 // The laws measure for themselves, in plain numbers, so that a slip in wheel.stet can't bend them.
+import ./belt { Belt }
 import ./linkage { Chain, are_linked, is_chain, leads }
 import ./machine { Machine, closes_loop, is_part_of, is_unmoved }
 import ./motion { Motion, have_same_leads }
@@ -47,6 +48,37 @@ pub proof fn meshed_gears_turn_oppositely_at_the_ratio_of_their_teeth(
   claim (a_moved == 0) == (later.train_travel(a) == earlier.train_travel(a))
 }
 
+// As with a mesh, equal numbers of ticks are turns in the inverse ratio of the tooth counts.
+pub proof fn belted_gears_turn_at_the_ratio_of_their_teeth(
+  machine: Machine,
+  belt: Belt,
+  i: Size,
+  j: Size,
+  earlier: Motion,
+  later: Motion,
+) {
+  require i < machine.gears.size, j < machine.gears.size, have_same_leads(earlier, later)
+  require machine.belts.has(belt)
+  require machine.gears[i].wheel == belt.from, machine.gears[j].wheel == belt.to
+
+  spec a = machine.gears[i]
+  spec b = machine.gears[j]
+  spec a_moved = later.turned(a) - earlier.turned(a)
+  spec b_moved = later.turned(b) - earlier.turned(b)
+  claim a_moved == if belt.is_crossed { -b_moved } else { b_moved }
+  claim a.ticks_per_turn() * b.wheel.teeth == b.ticks_per_turn() * a.wheel.teeth
+}
+
+pub proof fn every_belt_joins_two_gears_on_the_sheet(machine: Machine, belt: Belt) {
+  require machine.belts.has(belt)
+  claim any gear in machine.gears { gear.wheel == belt.from }
+  claim any gear in machine.gears { gear.wheel == belt.to }
+
+  // They're two, and have paper between their teeth.
+  claim span_squared(belt.from, belt.to) >= span_squared_with(2 * 36 + 40, belt.from, belt.to)
+  claim machine.belts.size <= 40
+}
+
 pub proof fn unmeshed_gears_never_overlap(machine: Machine, i: Size, j: Size) {
   require i < machine.gears.size, j < machine.gears.size, i != j
 
@@ -91,31 +123,41 @@ pub proof fn a_wheel_that_closes_no_loop_is_accepted(machine: Machine, wheel: Wh
   claim machine.plus_wheel(wheel) succeeds
 }
 
-// So a gear is in the driven train just when a chain of meshes leads to it from the driven gear.
-pub proof fn a_train_is_the_gears_that_meshes_join(machine: Machine, i: Size, j: Size) {
+// So a gear is in the driven train just when meshes and belts lead to it from the driven gear.
+pub proof fn a_train_is_the_gears_that_meshes_and_belts_join(machine: Machine, i: Size, j: Size) {
   require i < machine.gears.size, j < machine.gears.size
-  claim (machine.gears[i].train == machine.gears[j].train) == are_linked(machine.gears, i, j)
+  claim (machine.gears[i].train == machine.gears[j].train) == are_linked(machine.gears, machine.belts, i, j)
 
   prove every chain: Chain {
-    if leads(machine.gears, chain, i, j) { machine.gears[i].train == machine.gears[j].train }
+    if leads(machine.gears, machine.belts, chain, i, j) { machine.gears[i].train == machine.gears[j].train }
   } by {
     follow_chain(machine, chain.path, chain.path.size - 1)
   }
 }
 
-// A chain that comes back to its first gear has passed an even number of gears.
+// How many of a path's first `steps` steps are by a mesh or a crossed belt.
+spec fn reversals(machine: Machine, path: [Int], steps: Int) -> Int {
+  require is_chain(machine.gears, machine.belts, path), 0 <= steps < path.size
+
+  if steps == 0 { return 0 }
+  (a, b) = (machine.gears[path[steps - 1]].wheel, machine.gears[path[steps]].wheel)
+  is_reversed = are_meshed(a, b) or any belt in machine.belts { belt.joins(a, b) and belt.is_crossed }
+  reversals(machine, path, steps - 1) + if is_reversed { 1 } else { 0 }
+}
+
+// A chain that comes back to its first gear has passed an even number of meshes and crossed belts.
 pub proof fn every_loop_is_even(machine: Machine, path: [Int]) {
-  require is_chain(machine.gears, path), path.size > 0, path[0] == path[path.size - 1]
-  claim (path.size - 1) % 2 == 0
+  require is_chain(machine.gears, machine.belts, path), path.size > 0, path[0] == path[path.size - 1]
+  claim reversals(machine, path, path.size - 1) % 2 == 0
 
   follow_chain(machine, path, path.size - 1)
 }
 
-// Along a chain, the train stays the same and the spins alternate.
+// Along a chain, the train stays the same and each mesh or crossed belt reverses the spin.
 proof fn follow_chain(machine: Machine, path: [Int], step: Int) {
-  require is_chain(machine.gears, path), 0 <= step < path.size
+  require is_chain(machine.gears, machine.belts, path), 0 <= step < path.size
   claim machine.gears[path[step]].train == machine.gears[path[0]].train
-  claim (machine.gears[path[step]].spin == machine.gears[path[0]].spin) == (step % 2 == 0)
+  claim (machine.gears[path[step]].spin == machine.gears[path[0]].spin) == (reversals(machine, path, step) % 2 == 0)
 
   if step > 0 { follow_chain(machine, path, step - 1) }
 }
@@ -139,7 +181,7 @@ pub proof fn erasing_jolts_no_gear(
   // Gears that are still one train were one before, so they had travelled alike.
   prove every j in 0..after.gears.size {
     every chain: Chain {
-      if leads(after.gears, chain, i, j) {
+      if leads(after.gears, after.belts, chain, i, j) {
         were_one_train(before, after.gears[i].wheel, after.gears[j].wheel)
       }
     }
@@ -153,7 +195,7 @@ pub proof fn erasing_jolts_no_gear(
     }
   } by {
     // Gears of one train have such a chain.
-    a_train_is_the_gears_that_meshes_join(after, i, j)
+    a_train_is_the_gears_that_meshes_and_belts_join(after, i, j)
   }
 
   // No two gears have the same wheel.
@@ -173,7 +215,7 @@ spec fn were_one_train(before: Machine, a: Wheel, b: Wheel) -> Bool {
 }
 
 proof fn follow_old_chain(before: Machine, after: Machine, path: [Int], step: Int) {
-  require is_part_of(after, before), is_chain(after.gears, path), 0 <= step < path.size
+  require is_part_of(after, before), is_chain(after.gears, after.belts, path), 0 <= step < path.size
   claim were_one_train(before, after.gears[path[0]].wheel, after.gears[path[step]].wheel)
 
   if step > 0 { follow_old_chain(before, after, path, step - 1) }

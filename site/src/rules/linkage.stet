@@ -1,32 +1,38 @@
-// What it means for one gear to drive another through a chain of meshes. None of this is built.
+// What it means for one gear to drive another through a chain of meshes and belts. None of this is
+// built.
+import ./belt { Belt }
 import ./gear { Gear }
-import ./wheel { are_meshed }
+import ./wheel { Wheel, are_meshed }
 
-// Each gear on the path meshes with the one before it.
-pub spec fn is_chain(gears: [Gear], path: [Int]) -> Bool {
+pub spec fn are_joined(belts: [Belt], a: Wheel, b: Wheel) -> Bool {
+  are_meshed(a, b) or any belt in belts { belt.joins(a, b) }
+}
+
+// Each gear on the path is meshed or belted to the one before it.
+pub spec fn is_chain(gears: [Gear], belts: [Belt], path: [Int]) -> Bool {
   (every index in path { 0 <= index < gears.size }) and every step in 1..path.size {
-    are_meshed(gears[path[step - 1]].wheel, gears[path[step]].wheel)
+    are_joined(belts, gears[path[step - 1]].wheel, gears[path[step]].wheel)
   }
 }
 
 pub spec data Chain { path: [Int] }
 
-pub spec fn leads(gears: [Gear], chain: Chain, from: Int, to: Int) -> Bool {
-  is_chain(gears, chain.path)
+pub spec fn leads(gears: [Gear], belts: [Belt], chain: Chain, from: Int, to: Int) -> Bool {
+  is_chain(gears, belts, chain.path)
     and chain.path.size > 0
     and chain.path[0] == from
     and chain.path[chain.path.size - 1] == to
 }
 
-pub spec fn are_linked(gears: [Gear], from: Int, to: Int) -> Bool {
+pub spec fn are_linked(gears: [Gear], belts: [Belt], from: Int, to: Int) -> Bool {
   opaque
 
-  any chain: Chain { leads(gears, chain, from, to) }
+  any chain: Chain { leads(gears, belts, chain, from, to) }
 }
 
-pub spec fn trains_are_linked(gears: [Gear]) -> Bool {
+pub spec fn trains_are_linked(gears: [Gear], belts: [Belt]) -> Bool {
   every i, a in gears {
-    every j, b in gears { a.train != b.train or are_linked(gears, i, j) }
+    every j, b in gears { a.train != b.train or are_linked(gears, belts, i, j) }
   }
 }
 
@@ -37,8 +43,8 @@ pub spec fn has_grown(before: [Gear], after: [Gear]) -> Bool {
 
 // Trains stay linked if the only ones that get the newest gear's number are those that it meshes
 // with.
-pub proof fn merged_trains_are_linked(before: [Gear], after: [Gear]) {
-  require trains_are_linked(before), has_grown(before, after)
+pub proof fn merged_trains_are_linked(before: [Gear], after: [Gear], belts: [Belt]) {
+  require trains_are_linked(before, belts), has_grown(before, after)
   require every i, gear in before {
     if after[i].train == after[before.size].train {
       any other in before {
@@ -49,15 +55,15 @@ pub proof fn merged_trains_are_linked(before: [Gear], after: [Gear]) {
     }
   }
 
-  claim trains_are_linked(after)
+  claim trains_are_linked(after, belts)
 
   spec newest = before.size
   prove every i in 0..newest {
     every j in 0..newest {
-      if before[i].train == before[j].train { are_linked(after, i, j) }
+      if before[i].train == before[j].train { are_linked(after, belts, i, j) }
     }
   } by {
-    links_last(before, after, i, j)
+    links_last(before, after, belts, i, j)
   }
 
   // A gear reaches the newest by way of the one in its train that meshes with that.
@@ -65,25 +71,25 @@ pub proof fn merged_trains_are_linked(before: [Gear], after: [Gear]) {
     every contact in 0..newest {
       if before[i].train == before[contact].train
           and are_meshed(after[contact].wheel, after[newest].wheel) {
-        are_linked(after, i, newest) and are_linked(after, newest, i)
+        are_linked(after, belts, i, newest) and are_linked(after, belts, newest, i)
       }
     }
   } by {
     // The chain to the newest gear.
-    a_mesh_links(after, contact, newest)
-    links_join(after, i, contact, newest)
-    a_mesh_links(after, newest, contact)
+    a_step_links(after, belts, contact, newest)
+    links_join(after, belts, i, contact, newest)
+    a_step_links(after, belts, newest, contact)
 
     // And the chain back.
-    links_join(after, newest, contact, i)
+    links_join(after, belts, newest, contact, i)
   }
 
-  linked_to_itself(after, newest)
+  linked_to_itself(after, belts, newest)
 
   // That's every gear of the merged train.
   prove every i in 0..after.size {
     if after[i].train == after[newest].train {
-      are_linked(after, i, newest) and are_linked(after, newest, i)
+      are_linked(after, belts, i, newest) and are_linked(after, belts, newest, i)
     }
   }
 
@@ -91,45 +97,45 @@ pub proof fn merged_trains_are_linked(before: [Gear], after: [Gear]) {
   prove every i in 0..after.size {
     every j in 0..after.size {
       if after[i].train == after[newest].train and after[j].train == after[newest].train {
-        are_linked(after, i, j)
+        are_linked(after, belts, i, j)
       }
     }
   } by {
     // One chain leads there, and another leads on.
-    links_join(after, i, newest, j)
+    links_join(after, belts, i, newest, j)
   }
 }
 
-proof fn linked_to_itself(gears: [Gear], i: Int) {
+proof fn linked_to_itself(gears: [Gear], belts: [Belt], i: Int) {
   require 0 <= i < gears.size
-  claim are_linked(gears, i, i)
+  claim are_linked(gears, belts, i, i)
 
-  prove leads(gears, Chain { path: [i] }, i, i)
+  prove leads(gears, belts, Chain { path: [i] }, i, i)
 }
 
-proof fn a_mesh_links(gears: [Gear], i: Int, j: Int) {
-  require 0 <= i < gears.size, 0 <= j < gears.size, are_meshed(gears[i].wheel, gears[j].wheel)
-  claim are_linked(gears, i, j)
+proof fn a_step_links(gears: [Gear], belts: [Belt], i: Int, j: Int) {
+  require 0 <= i < gears.size, 0 <= j < gears.size, are_joined(belts, gears[i].wheel, gears[j].wheel)
+  claim are_linked(gears, belts, i, j)
 
-  prove leads(gears, Chain { path: [i, j] }, i, j)
+  prove leads(gears, belts, Chain { path: [i, j] }, i, j)
 }
 
-proof fn links_join(gears: [Gear], from: Int, via: Int, to: Int) {
-  require are_linked(gears, from, via), are_linked(gears, via, to)
-  claim are_linked(gears, from, to)
+proof fn links_join(gears: [Gear], belts: [Belt], from: Int, via: Int, to: Int) {
+  require are_linked(gears, belts, from, via), are_linked(gears, belts, via, to)
+  claim are_linked(gears, belts, from, to)
 
   prove every first: Chain {
     every second: Chain {
-      if leads(gears, first, from, via) and leads(gears, second, via, to) {
-        are_linked(gears, from, to)
+      if leads(gears, belts, first, from, via) and leads(gears, belts, second, via, to) {
+        are_linked(gears, belts, from, to)
       }
     }
   } by {
-    prove leads(gears, Chain { path: first.path + second.path[1..] }, from, to)
+    prove leads(gears, belts, Chain { path: first.path + second.path[1..] }, from, to)
   }
 }
 
-proof fn links_last(before: [Gear], after: [Gear], from: Int, to: Int) {
-  require has_grown(before, after), are_linked(before, from, to)
-  claim are_linked(after, from, to)
+proof fn links_last(before: [Gear], after: [Gear], belts: [Belt], from: Int, to: Int) {
+  require has_grown(before, after), are_linked(before, belts, from, to)
+  claim are_linked(after, belts, from, to)
 }

@@ -1,17 +1,24 @@
-// A machine is a set of gears that can all turn. This file keeps the page's rules: other code only
-// proposes gears, and `plus` decides.
-import ./gear { Gear, mistiming, play, teeth_fit, ticks_per_tooth }
+// A machine is a set of gears and belts that can all turn. This file keeps the page's rules: other
+// code only proposes them, and `plus` and `plus_belt` decide.
+import ./belt { Belt, most_belts }
+import ./gear { Gear, Spin, mistiming, play, teeth_fit, ticks_per_tooth }
 import ./linkage { merged_trains_are_linked, trains_are_linked }
 import ./sheet { Point }
 import ./wheel { Wheel, are_apart, are_meshed }
 
 pub type Refusal = overlap | odd_loop | clashing_teeth
 
-pub type Machine { pub readonly gears: List<Gear> }
+// A belt is `loose` unless its ends are two different gears of the machine.
+pub type BeltRefusal = loose | meshed | doubled | too_many | jam
+
+pub type Machine { pub readonly gears: List<Gear>, pub readonly belts: List<Belt> }
   // Any two gears either have paper between them, or drive each other.
   claim all_get_along(@gears)
-  // Gears share a number only if a chain of meshes joins them.
-  claim trains_are_linked(@gears)
+  // Each belt has two gears of its own, which turn as it says and are in one train.
+  claim are_well_placed(@belts, @gears)
+  claim every belt in @belts { is_obeyed(belt, @gears) and is_in_one_train(belt, @gears) }
+  // Gears share a number only if a chain of meshes and belts joins them.
+  claim trains_are_linked(@gears, @belts)
   // The number that the next train will get is free.
   claim every gear in @gears { gear.train < @gears.size }
 
@@ -37,13 +44,44 @@ pub spec fn all_compatible(gears: [Gear]) -> Bool {
   }
 }
 
+pub spec fn has_wheel(gears: [Gear], wheel: Wheel) -> Bool {
+  any gear in gears { gear.wheel == wheel }
+}
+
+// Whether these belts could all be on these gears, if it didn't matter which way any gear turned.
+pub spec fn are_well_placed(belts: [Belt], gears: [Gear]) -> Bool {
+  belts.size <= most_belts
+    and (every belt in belts {
+      has_wheel(gears, belt.from) and has_wheel(gears, belt.to) and are_apart(belt.from, belt.to)
+    })
+    and every later in 0..belts.size {
+      every earlier in 0..later { not belts[earlier].joins(belts[later].from, belts[later].to) }
+    }
+}
+
+pub spec fn is_obeyed(belt: Belt, gears: [Gear]) -> Bool {
+  every a in gears {
+    every b in gears {
+      if a.wheel == belt.from and b.wheel == belt.to { (a.spin != b.spin) == belt.is_crossed }
+    }
+  }
+}
+
+pub spec fn is_in_one_train(belt: Belt, gears: [Gear]) -> Bool {
+  every a in gears {
+    every b in gears {
+      if a.wheel == belt.from and b.wheel == belt.to { a.train == b.train }
+    }
+  }
+}
+
 // Whether a gear is as it was, but perhaps for the number of its train.
 pub spec fn is_unmoved(before: Gear, after: Gear) -> Bool {
   after.wheel == before.wheel and after.spin == before.spin and after.phase == before.phase
 }
 
 pub spec fn is_part_of(part: Machine, whole: Machine) -> Bool {
-  every gear in part.gears {
+  (every belt in part.belts { whole.belts.has(belt) }) and every gear in part.gears {
     any former in whole.gears { is_unmoved(former, gear) }
   }
 }
@@ -82,18 +120,18 @@ pub spec fn is_fair(refusal: Refusal, gears: [Gear], gear: Gear) -> Bool {
   }
 }
 
-pub fn Machine.new() -> Machine { Machine { gears: [] } }
+pub fn Machine.new() -> Machine { Machine { gears: [], belts: [] } }
 
 pub fn Machine.of(gears: [Gear]) -> Machine {
   claim never panics
-  claim if succeeds { result.gears.size == gears.size }
+  claim if succeeds { result.gears.size == gears.size and result.belts.is_empty() }
   claim if all_compatible(gears) {
     succeeds and every i, gear in gears { is_unmoved(gear, result.gears[i]) }
   }
 
   var machine = Machine()
   for count, gear in gears {
-    invariant machine.gears.size == count
+    invariant machine.gears.size == count and machine.belts.is_empty()
     invariant if all_compatible(gears) {
       every i in 0..count { is_unmoved(gears[i], machine.gears[i]) }
     }
@@ -116,6 +154,7 @@ pub fn Machine.plus(self, gear: Gear) -> Machine {
     every i in 0..@gears.size { result.gears[i].wheel == @gears[i].wheel }
   }
 
+  claim if succeeds { result.belts == @belts }
   claim if (every other in @gears { are_apart(other.wheel, gear.wheel) }) { succeeds }
   claim if fails refusal { is_fair(refusal, @gears, gear) }
 
@@ -154,8 +193,8 @@ pub fn Machine.plus(self, gear: Gear) -> Machine {
   }
 
   gears.push(added)
-  proof merged_trains_are_linked(@gears, gears)
-  Machine { gears }
+  proof merged_trains_are_linked(@gears, gears, @belts)
+  Machine { gears, belts: copy @belts }
 }
 
 // The first of the oldest `count` gears that's in this train and meshes with the wheel.
@@ -206,19 +245,113 @@ pub fn Machine.plus_wheel(self, wheel: Wheel) -> Machine {
   @plus(neighbor.map(found => Gear.driven_by(found, wheel)) else Gear { wheel })
 }
 
+// Returns the machine with one more belt, or fails if that has no place or would jam a loop. If the
+// belt joins two trains, the one at its `to` end is reversed if need be.
+pub fn Machine.plus_belt(self, belt: Belt) -> Machine {
+  claim never panics
+  claim if succeeds {
+    result.belts == @belts + [belt] and has_same_teeth(result, self)
+  }
+
+  claim if fails refusal { is_fair_to_belt(refusal, self, belt) }
+
+  // No gear is reversed if the belt fits as it is.
+  claim if succeeds and is_obeyed(belt, @gears) {
+    every i, before in @gears { is_unmoved(before, result.gears[i]) }
+  }
+
+  near = @gears.first_where(gear => gear.wheel == belt.from) else fail BeltRefusal.loose
+  far = @gears.first_where(gear => gear.wheel == belt.to) else fail BeltRefusal.loose
+  if belt.from == belt.to { fail BeltRefusal.loose }
+  if are_meshed(belt.from, belt.to) { fail BeltRefusal.meshed }
+  if @belts.any(other => other.joins(belt.from, belt.to)) { fail BeltRefusal.doubled }
+  if @belts.size >= most_belts { fail BeltRefusal.too_many }
+  spin = belt.passes_on(near.spin)
+  if near.train == far.train and far.spin != spin { fail BeltRefusal.jam }
+
+  train = max(near.train, far.train)
+  gears = @gears.map(gear => {
+    if gear.train == near.train { Gear { ..gear, train } } else { coupled(gear, far, spin, train) }
+  })
+
+  Machine { gears, belts: copy @belts + [belt] }
+}
+
+// What becomes of `gear` when the train of `contact` joins `train`, with `contact` turning by
+// `spin`.
+fn coupled(gear: Gear, contact: Gear, spin: Spin, train: Size) -> Gear {
+  if gear.train != contact.train { return gear }
+  Gear { ..gear, spin: if contact.spin == spin { gear.spin } else { gear.spin.opposite() }, train }
+}
+
+// Whether two machines have the same gears, timed alike, whichever way they turn.
+pub spec fn has_same_teeth(a: Machine, b: Machine) -> Bool {
+  a.gears.size == b.gears.size and every i, gear in b.gears {
+    a.gears[i].wheel == gear.wheel and a.gears[i].phase == gear.phase
+  }
+}
+
+// Whether the reason for refusing a belt is true.
+pub spec fn is_fair_to_belt(refusal: BeltRefusal, machine: Machine, belt: Belt) -> Bool {
+  match refusal {
+    :loose => belt.from == belt.to
+      or not has_wheel(machine.gears, belt.from)
+      or not has_wheel(machine.gears, belt.to)
+    :meshed => are_meshed(belt.from, belt.to)
+    :doubled => any other in machine.belts { other.joins(belt.from, belt.to) }
+    :too_many => machine.belts.size == 40
+    :jam => is_in_one_train(belt, machine.gears) and not is_obeyed(belt, machine.gears)
+  }
+}
+
+// The machine of these gears and belts, if each could have been added in its turn.
+pub fn Machine.belted(gears: [Gear], belts: [Belt]) -> Machine? {
+  spec fit_as_they_are = all_compatible(gears)
+    and are_well_placed(belts, gears)
+    and every belt in belts { is_obeyed(belt, gears) }
+  claim never panics
+  claim if result is some(built) { built.gears.size == gears.size and built.belts == belts }
+  claim if fit_as_they_are {
+    result is some(built) and every i, gear in gears { is_unmoved(gear, built.gears[i]) }
+  }
+
+  var machine = Machine.of(gears) catch _ { return none }
+  for count, belt in belts {
+    invariant machine.gears.size == gears.size and machine.belts == belts[..count]
+    invariant if fit_as_they_are {
+      every i, gear in gears { is_unmoved(gear, machine.gears[i]) }
+    }
+
+    machine = machine.plus_belt(belt) catch _ { return none }
+  }
+
+  machine
+}
+
+pub fn Machine.without_belt(self, belt: Belt) -> Machine {
+  claim never panics
+  claim result.belts == @belts.filter(other => other != belt)
+  claim result.gears.size == @gears.size and is_part_of(result, self)
+  claim every i, after in result.gears { is_unmoved(@gears[i], after) }
+
+  Machine.belted(@gears, @belts.filter(other => other != belt))
+    else panic("taking a belt off can't make the rest jam")
+}
+
+// The gear's belts go with it.
 pub fn Machine.without(self, index: Size) -> Machine {
   proved require index < @gears.size
   claim never panics
   claim result.gears.size == @gears.size - 1 and is_part_of(result, self)
+  claim result.belts == @belts.filter(belt => not belt.is_on(@gears[index].wheel))
   claim every i, after in result.gears {
     is_unmoved(@gears[if i < index { i } else { i + 1 }], after)
   }
 
   var gears = copy @gears
   _ = gears.remove(index)
-  Machine.of(gears) catch _ {
-    panic("taking a gear out can't make the others overlap or jam")
-  }
+  Machine.belted(gears, @belts.filter(belt => not belt.is_on(@gears[index].wheel)))
+    else panic("taking a gear out can't make the others overlap or jam")
 }
 
 pub fn Machine.neighbors(self, index: Size) -> List<Size> {
