@@ -31,6 +31,9 @@ pub data Gear {
   phase: Phase = 0,
   // Gears that drive one another are a train, and share this number.
   train: Size = 0,
+  // Those that meshes alone join are a cluster. A belt has no teeth, so each cluster of a train can
+  // be timed on its own.
+  cluster: Size = 0,
 }
 
 // Returns a gear that turns against `neighbor`, with its teeth in the middle of that one's gaps.

@@ -30,9 +30,15 @@ pub spec fn are_linked(gears: [Gear], belts: [Belt], from: Int, to: Int) -> Bool
   any chain: Chain { leads(gears, belts, chain, from, to) }
 }
 
-pub spec fn trains_are_linked(gears: [Gear], belts: [Belt]) -> Bool {
+pub type Group = train | cluster
+
+pub spec fn Group.number(self, gear: Gear) -> Size {
+  if self == :train { gear.train } else { gear.cluster }
+}
+
+pub spec fn groups_are_linked(group: Group, gears: [Gear], belts: [Belt]) -> Bool {
   every i, a in gears {
-    every j, b in gears { a.train != b.train or are_linked(gears, belts, i, j) }
+    every j, b in gears { group.number(a) != group.number(b) or are_linked(gears, belts, i, j) }
   }
 }
 
@@ -41,35 +47,35 @@ pub spec fn has_grown(before: [Gear], after: [Gear]) -> Bool {
   after.size == before.size + 1 and every i, gear in before { after[i].wheel == gear.wheel }
 }
 
-// Trains stay linked if the only ones that get the newest gear's number are those that it meshes
+// Groups stay linked if the only ones that get the newest gear's number are those that it meshes
 // with.
-pub proof fn merged_trains_are_linked(before: [Gear], after: [Gear], belts: [Belt]) {
-  require trains_are_linked(before, belts), has_grown(before, after)
+pub proof fn merged_groups_are_linked(group: Group, before: [Gear], after: [Gear], belts: [Belt]) {
+  require groups_are_linked(group, before, belts), has_grown(before, after)
   require every i, gear in before {
-    if after[i].train == after[before.size].train {
+    if group.number(after[i]) == group.number(after[before.size]) {
       any other in before {
-        other.train == gear.train and are_meshed(other.wheel, after[before.size].wheel)
+        group.number(other) == group.number(gear) and are_meshed(other.wheel, after[before.size].wheel)
       }
     } else {
-      after[i].train == gear.train
+      group.number(after[i]) == group.number(gear)
     }
   }
 
-  claim trains_are_linked(after, belts)
+  claim groups_are_linked(group, after, belts)
 
   spec newest = before.size
   prove every i in 0..newest {
     every j in 0..newest {
-      if before[i].train == before[j].train { are_linked(after, belts, i, j) }
+      if group.number(before[i]) == group.number(before[j]) { are_linked(after, belts, i, j) }
     }
   } by {
     links_last(before, after, belts, i, j)
   }
 
-  // A gear reaches the newest by way of the one in its train that meshes with that.
+  // A gear reaches the newest by way of the one in its group that meshes with that.
   prove every i in 0..newest {
     every contact in 0..newest {
-      if before[i].train == before[contact].train
+      if group.number(before[i]) == group.number(before[contact])
           and are_meshed(after[contact].wheel, after[newest].wheel) {
         are_linked(after, belts, i, newest) and are_linked(after, belts, newest, i)
       }
@@ -86,17 +92,17 @@ pub proof fn merged_trains_are_linked(before: [Gear], after: [Gear], belts: [Bel
 
   linked_to_itself(after, belts, newest)
 
-  // That's every gear of the merged train.
+  // That's every gear of the merged group.
   prove every i in 0..after.size {
-    if after[i].train == after[newest].train {
+    if group.number(after[i]) == group.number(after[newest]) {
       are_linked(after, belts, i, newest) and are_linked(after, belts, newest, i)
     }
   }
 
-  // So any two gears of the merged train reach each other by way of the newest.
+  // So any two gears of the merged group reach each other by way of the newest.
   prove every i in 0..after.size {
     every j in 0..after.size {
-      if after[i].train == after[newest].train and after[j].train == after[newest].train {
+      if group.number(after[i]) == group.number(after[newest]) and group.number(after[j]) == group.number(after[newest]) {
         are_linked(after, belts, i, j)
       }
     }

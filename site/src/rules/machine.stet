@@ -2,7 +2,7 @@
 // code only proposes them, and `plus` and `plus_belt` decide.
 import ./belt { Belt, most_belts }
 import ./gear { Gear, Spin, mistiming, play, teeth_fit, ticks_per_tooth }
-import ./linkage { merged_trains_are_linked, trains_are_linked }
+import ./linkage { Group, groups_are_linked, merged_groups_are_linked }
 import ./sheet { Point }
 import ./wheel { Wheel, are_apart, are_meshed }
 
@@ -17,10 +17,18 @@ pub type Machine { pub readonly gears: List<Gear>, pub readonly belts: List<Belt
   // Each belt has two gears of its own, which turn as it says and are in one train.
   claim are_well_placed(@belts, @gears)
   claim every belt in @belts { is_obeyed(belt, @gears) and is_in_one_train(belt, @gears) }
-  // Gears share a number only if a chain of meshes and belts joins them.
-  claim trains_are_linked(@gears, @belts)
-  // The number that the next train will get is free.
-  claim every gear in @gears { gear.train < @gears.size }
+  // Gears share a train only if a chain of meshes and belts joins them, and a cluster only if a
+  // chain of meshes does.
+  claim groups_are_linked(:train, @gears, @belts) and groups_are_linked(:cluster, @gears, [])
+  claim clusters_are_within_trains(@gears)
+  // The number that the next train and cluster will get is free.
+  claim every gear in @gears { gear.train < @gears.size and gear.cluster < @gears.size }
+
+spec fn clusters_are_within_trains(gears: [Gear]) -> Bool {
+  every a in gears {
+    every b in gears { a.cluster != b.cluster or a.train == b.train }
+  }
+}
 
 spec fn all_get_along(gears: [Gear]) -> Bool {
   every later in 0..gears.size {
@@ -29,7 +37,8 @@ spec fn all_get_along(gears: [Gear]) -> Bool {
 }
 
 spec fn get_along(a: Gear, b: Gear) -> Bool {
-  are_compatible(a, b) and (are_apart(a.wheel, b.wheel) or a.train == b.train)
+  are_compatible(a, b)
+    and (are_apart(a.wheel, b.wheel) or (a.train == b.train and a.cluster == b.cluster))
 }
 
 // Whether two gears can be in one machine just as they are.
@@ -75,7 +84,7 @@ pub spec fn is_in_one_train(belt: Belt, gears: [Gear]) -> Bool {
   }
 }
 
-// Whether a gear is as it was, but perhaps for the number of its train.
+// Whether a gear is as it was, but perhaps for the numbers of its train and cluster.
 pub spec fn is_unmoved(before: Gear, after: Gear) -> Bool {
   after.wheel == before.wheel and after.spin == before.spin and after.phase == before.phase
 }
@@ -114,6 +123,7 @@ pub spec fn is_fair(refusal: Refusal, gears: [Gear], gear: Gear) -> Bool {
     :clashing_teeth => any later in 0..gears.size {
       any earlier in 0..later {
         closes_loop(gear.wheel, gears[earlier], gears[later])
+          and gears[earlier].cluster == gears[later].cluster
           and would_clash(gear, gears[earlier], gears[later])
       }
     }
@@ -172,8 +182,8 @@ pub fn Machine.plus(self, gear: Gear) -> Machine {
     }
   }
 
-  // A train is numbered after its newest gear.
-  added = Gear { ..gear, train: @gears.size }
+  // A train or a cluster is numbered after its newest gear.
+  added = Gear { ..gear, train: @gears.size, cluster: @gears.size }
   var gears = copy @gears
   for i in 0..@gears.size {
     invariant gears.size == @gears.size
@@ -185,7 +195,7 @@ pub fn Machine.plus(self, gear: Gear) -> Machine {
     other = gears[i]
     if are_apart(other.wheel, added.wheel) { continue }
     if not are_meshed(other.wheel, added.wheel) { fail Refusal.overlap }
-    if other.train != added.train { gears = gears.map(each => joined(each, other, added)) }
+    if other.cluster != added.cluster { gears = gears.map(each => joined(each, other, added)) }
 
     // These can only fail at a second contact with one train, which closes a loop.
     if gears[i].spin == added.spin { fail Refusal.odd_loop }
@@ -193,46 +203,59 @@ pub fn Machine.plus(self, gear: Gear) -> Machine {
   }
 
   gears.push(added)
-  proof merged_trains_are_linked(@gears, gears, @belts)
+  proof merged_groups_are_linked(:train, @gears, gears, @belts)
+  proof merged_groups_are_linked(:cluster, @gears, gears, [])
   Machine { gears, belts: copy @belts }
 }
 
-// The first of the oldest `count` gears that's in this train and meshes with the wheel.
-spec fn first_contact(gears: [Gear], count: Int, train: Size, wheel: Wheel) -> Int? {
+// The first of the oldest `count` gears that's in a train or a cluster, and meshes with the wheel.
+spec fn first_contact(gears: [Gear], count: Int, group: Group, number: Size, wheel: Wheel) -> Int? {
   require 0 <= count <= gears.size
   claim if result is some(i) {
-    0 <= i < count and gears[i].train == train and are_meshed(gears[i].wheel, wheel)
+    0 <= i < count and group.number(gears[i]) == number and are_meshed(gears[i].wheel, wheel)
   } else {
     every i in 0..count {
-      gears[i].train != train or not are_meshed(gears[i].wheel, wheel)
+      group.number(gears[i]) != number or not are_meshed(gears[i].wheel, wheel)
     }
   }
 
   if count == 0 { return none }
-  if first_contact(gears, count - 1, train, wheel) is some(i) { return i }
+  if first_contact(gears, count - 1, group, number, wheel) is some(i) { return i }
   last = gears[count - 1]
-  if last.train == train and are_meshed(last.wheel, wheel) { count - 1 } else { none }
+  if group.number(last) == number and are_meshed(last.wheel, wheel) { count - 1 } else { none }
 }
 
 // What has become of `gear` once `added` has been fitted to the oldest `count` gears.
 spec fn in_step(gear: Gear, gears: [Gear], count: Int, added: Gear) -> Gear {
   require 0 <= count <= gears.size
 
-  contact = first_contact(gears, count, gear.train, added.wheel) else return gear
-  joined(gear, gears[contact], added)
+  in_train = first_contact(gears, count, :train, gear.train, added.wheel) else return gear
+  in_cluster = first_contact(gears, count, :cluster, gear.cluster, added.wheel)
+  fitted = if in_cluster is some(contact) { timed(gear, gears[contact], added) } else { gear }
+  coupled(fitted, gears[in_train], added.spin.opposite(), added.train)
 }
 
-// What becomes of `gear` when the whole train of `contact` is turned until that fits `added`.
+// What becomes of `gear` when `contact` is brought into step with `added`. If a belt has made those
+// one train already, it's too late to reverse it.
 fn joined(gear: Gear, contact: Gear, added: Gear) -> Gear {
-  if gear.train != contact.train { return gear }
+  fitted = timed(gear, contact, added)
+  if contact.train == added.train { return fitted }
+  coupled(fitted, contact, added.spin.opposite(), added.train)
+}
+
+// What becomes of `gear` when the whole cluster of `contact` is turned until that fits `added`.
+fn timed(gear: Gear, contact: Gear, added: Gear) -> Gear {
+  if gear.cluster != contact.cluster { return gear }
   error = if teeth_fit(contact, added) { 0 } else { mistiming(contact, added) }
   shift = if gear.spin == contact.spin { -error } else { error }
-  Gear {
-    wheel: gear.wheel,
-    spin: if contact.spin == added.spin { gear.spin.opposite() } else { gear.spin },
-    phase: (gear.phase + shift).floor_mod(ticks_per_tooth),
-    train: added.train,
-  }
+  Gear { ..gear, phase: (gear.phase + shift).floor_mod(ticks_per_tooth), cluster: added.cluster }
+}
+
+// What becomes of `gear` when the train of `contact` joins `train`, with `contact` turning by
+// `spin`.
+fn coupled(gear: Gear, contact: Gear, spin: Spin, train: Size) -> Gear {
+  if gear.train != contact.train { return gear }
+  Gear { ..gear, spin: if contact.spin == spin { gear.spin } else { gear.spin.opposite() }, train }
 }
 
 // Like `plus`, but it times the new gear to the oldest one that it meshes with.
@@ -275,13 +298,6 @@ pub fn Machine.plus_belt(self, belt: Belt) -> Machine {
   })
 
   Machine { gears, belts: copy @belts + [belt] }
-}
-
-// What becomes of `gear` when the train of `contact` joins `train`, with `contact` turning by
-// `spin`.
-fn coupled(gear: Gear, contact: Gear, spin: Spin, train: Size) -> Gear {
-  if gear.train != contact.train { return gear }
-  Gear { ..gear, spin: if contact.spin == spin { gear.spin } else { gear.spin.opposite() }, train }
 }
 
 // Whether two machines have the same gears, timed alike, whichever way they turn.

@@ -101,3 +101,13 @@ test "a gear that joins a belted train to another reverses both ends of the belt
   linked = apart.plus_wheel(pairs[1])
   expect clockwise(linked) == [true, false, false, false, true] and linked.belts == [belt]
 }
+
+test "a gear between two that are only belted brings their teeth into step, unless it would jam" {
+  (left, middle, right) = (wheel(1000, 1000), wheel(1440, 1000), wheel(1880, 1000))
+  apart = Machine.of([Gear { wheel: left }, Gear { wheel: right, phase: each(0, 250, 500) }])
+  closed = apart.plus_belt(Belt { from: left, to: right }).plus_wheel(middle)
+  expect clockwise(closed) == [true, true, false]
+  expect closed.gears[..2].all(gear => teeth_fit(gear, closed.gears[2]))
+  crossed = apart.plus_belt(Belt { from: left, to: right, is_crossed: true })
+  expect crossed.plus_wheel(middle) fails Refusal.odd_loop
+}

@@ -94,9 +94,9 @@ fn Packer.has_loose_end(self) -> Bool {
   @links.size > 1 or (@links is [only] and @machine.neighbors(only.tip).is_empty())
 }
 
-// Whether this gear is in a different train from the chain.
+// Whether no meshes lead from the chain to this gear, though a belt may.
 fn Packer.is_foreign(self, gear: Size) -> Bool {
-  @links.last() is some(last) and @machine.gears[last.tip].train != @machine.gears[gear].train
+  @links.last() is some(last) and @machine.gears[last.tip].cluster != @machine.gears[gear].cluster
 }
 
 // Whether joining the chain to this gear would be a new connection.
@@ -122,7 +122,7 @@ fn Packer.pass_by(edit self, gear: Size, point: Point) {
 fn Packer.meet(edit self, target: Size) {
   nearest = copy @machine.gears[target]
   @at = @stroke.approach(@at, nearest.wheel.center())
-  is_loop = not @is_foreign(target)
+  is_loop = @machine.gears[@links[@links.size - 1].tip].train == nearest.train
   choices = [target] + @machine.neighbors(target)
   var tip = target
   if not @is_sketching and bridge.build(@links, choices, @stroke, @at) is some(built) {
@@ -172,7 +172,7 @@ fn Packer.grow_chain(edit self) {
   var links = @first_links()
   if links.is_empty() { return }
 
-  // The line can't go on from another train until it has been joined to that.
+  // The line can't go on from another cluster until it has been joined to that.
   if links is [root, _] and @is_foreign(root.tip) {
     @meet(root.tip)
     return

@@ -1,5 +1,6 @@
 import math
 import random
+import ./belt { Belt }
 import ./doodles { circle, curve, lines }
 
 fn drawn(trails: [List<Point>]) -> Packed {
@@ -395,4 +396,75 @@ test "without belts, strokes give the very gears and news that they always have"
   }
 
   expect sum == 979_667_406
+}
+
+const upper = lines([(1500, 1500), (10500, 1500)])
+const lower = lines([(2000, 5000), (5000, 5000)])
+
+fn belted_lines(is_crossed: Bool) -> Machine {
+  apart = drawn([upper, lower]).machine
+  apart.plus_belt(Belt { from: apart.gears[0].wheel, to: apart.gears[12].wheel, is_crossed })
+}
+
+// Which gears turn the way that the first does.
+fn with_first(machine: Machine) -> List<Bool> {
+  machine.gears.map(gear => gear.spin == machine.gears[0].spin)
+}
+
+test "a line meshes with two that are belted, by a count that suits the belt" {
+  is_crossed = each(false, true)
+  before = belted_lines(is_crossed)
+  packed = pack(before, lines([(4910, 5000), (5400, 1500)]))
+  after = packed.machine
+  expect after.belts == before.belts and with_first(after)[..14] == with_first(before)
+  expect packed.meetings.has(:recounted) == not is_crossed and marks(packed).is_empty()
+  expect after.meshes_between(0, 12, 12) is some(meshes) and (meshes % 2 == 1) == is_crossed
+}
+
+test "wherever a line goes between two that are belted, it meshes with both" {
+  set_time_limit(120s)
+  before = belted_lines(each(false, true))
+  for top in 1500..10500 by 450 {
+    for bottom in 2000..5000 by 300 {
+      joining = lines([(top, 1500), (bottom, 5000)])
+      crossing = [1.3, -0.2].map(along => joining[0].mix(joining[1], along))
+      for trail in [joining, crossing] {
+        packed = pack(before, trail)
+        expect train_count(packed.machine.without_belt(before.belts[0])) == 1
+        expect marks(packed).is_empty() and with_first(packed.machine)[..14] == with_first(before)
+      }
+    }
+  }
+}
+
+// Belts two gears of different trains, for as long as there are any.
+fn belted_together(take machine: Machine, edit rng: random.Rng) -> Machine {
+  while train_count(machine) > 1 {
+    (a, b) = (rng.below(machine.gears.size), rng.below(machine.gears.size))
+    if machine.gears[a].train == machine.gears[b].train { continue }
+    (from, to) = (machine.gears[a].wheel, machine.gears[b].wheel)
+    machine = machine.plus_belt(Belt { from, to, is_crossed: rng.below(2) == 0 })
+  }
+
+  machine
+}
+
+test "on a belted sheet a line meshes with all that it crosses or leaves a mark, and keeps the belts" {
+  set_time_limit(120s)
+  var rng = random.new(7), closed = 0
+  for _ in 0..200 {
+    var machine = Machine()
+    for _ in 0..4 {
+      trail = zigzag(edit rng, 2)
+      packed = pack(machine, trail)
+      expect packed.machine.belts == machine.belts
+      expect with_first(packed.machine)[..machine.gears.size] == with_first(machine)
+      expect trains_along(trail, machine, Machine.of(packed.machine.gears)) <= 1
+        or not marks(packed).is_empty()
+      if not machine.belts.is_empty() and packed.meetings.has(:recounted) { closed += 1 }
+      machine = belted_together(packed.machine, edit rng)
+    }
+  }
+
+  expect closed > 20
 }
