@@ -13,4 +13,6 @@ pub fn Belt.joins(self, a: Wheel, b: Wheel) -> Bool {
 }
 
 // The way that one end turns, given the way that the other does.
-pub fn Belt.passes_on(self, spin: Spin) -> Spin { if @is_crossed { spin.opposite() } else { spin } }
+pub fn Belt.passes_on(self, spin: Spin) -> Spin {
+  if @is_crossed { spin.opposite() } else { spin }
+}

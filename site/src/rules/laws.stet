@@ -126,10 +126,13 @@ pub proof fn a_wheel_that_closes_no_loop_is_accepted(machine: Machine, wheel: Wh
 // So a gear is in the driven train just when meshes and belts lead to it from the driven gear.
 pub proof fn a_train_is_the_gears_that_meshes_and_belts_join(machine: Machine, i: Size, j: Size) {
   require i < machine.gears.size, j < machine.gears.size
-  claim (machine.gears[i].train == machine.gears[j].train) == are_linked(machine.gears, machine.belts, i, j)
+  claim (machine.gears[i].train == machine.gears[j].train)
+    == are_linked(machine.gears, machine.belts, i, j)
 
   prove every chain: Chain {
-    if leads(machine.gears, machine.belts, chain, i, j) { machine.gears[i].train == machine.gears[j].train }
+    if leads(machine.gears, machine.belts, chain, i, j) {
+      machine.gears[i].train == machine.gears[j].train
+    }
   } by {
     follow_chain(machine, chain.path, chain.path.size - 1)
   }
@@ -141,13 +144,16 @@ spec fn reversals(machine: Machine, path: [Int], steps: Int) -> Int {
 
   if steps == 0 { return 0 }
   (a, b) = (machine.gears[path[steps - 1]].wheel, machine.gears[path[steps]].wheel)
-  is_reversed = are_meshed(a, b) or any belt in machine.belts { belt.joins(a, b) and belt.is_crossed }
+  is_reversed = are_meshed(a, b)
+    or any belt in machine.belts { belt.joins(a, b) and belt.is_crossed }
   reversals(machine, path, steps - 1) + if is_reversed { 1 } else { 0 }
 }
 
 // A chain that comes back to its first gear has passed an even number of meshes and crossed belts.
 pub proof fn every_loop_is_even(machine: Machine, path: [Int]) {
-  require is_chain(machine.gears, machine.belts, path), path.size > 0, path[0] == path[path.size - 1]
+  require is_chain(machine.gears, machine.belts, path),
+    path.size > 0,
+    path[0] == path[path.size - 1]
   claim reversals(machine, path, path.size - 1) % 2 == 0
 
   follow_chain(machine, path, path.size - 1)
@@ -157,7 +163,8 @@ pub proof fn every_loop_is_even(machine: Machine, path: [Int]) {
 proof fn follow_chain(machine: Machine, path: [Int], step: Int) {
   require is_chain(machine.gears, machine.belts, path), 0 <= step < path.size
   claim machine.gears[path[step]].train == machine.gears[path[0]].train
-  claim (machine.gears[path[step]].spin == machine.gears[path[0]].spin) == (reversals(machine, path, step) % 2 == 0)
+  claim (machine.gears[path[step]].spin == machine.gears[path[0]].spin)
+    == (reversals(machine, path, step) % 2 == 0)
 
   if step > 0 { follow_chain(machine, path, step - 1) }
 }

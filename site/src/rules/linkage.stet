@@ -38,7 +38,9 @@ pub spec fn Group.number(self, gear: Gear) -> Size {
 
 pub spec fn groups_are_linked(group: Group, gears: [Gear], belts: [Belt]) -> Bool {
   every i, a in gears {
-    every j, b in gears { group.number(a) != group.number(b) or are_linked(gears, belts, i, j) }
+    every j, b in gears {
+      group.number(a) != group.number(b) or are_linked(gears, belts, i, j)
+    }
   }
 }
 
@@ -54,7 +56,8 @@ pub proof fn merged_groups_are_linked(group: Group, before: [Gear], after: [Gear
   require every i, gear in before {
     if group.number(after[i]) == group.number(after[before.size]) {
       any other in before {
-        group.number(other) == group.number(gear) and are_meshed(other.wheel, after[before.size].wheel)
+        group.number(other) == group.number(gear)
+          and are_meshed(other.wheel, after[before.size].wheel)
       }
     } else {
       group.number(after[i]) == group.number(gear)
@@ -102,7 +105,8 @@ pub proof fn merged_groups_are_linked(group: Group, before: [Gear], after: [Gear
   // So any two gears of the merged group reach each other by way of the newest.
   prove every i in 0..after.size {
     every j in 0..after.size {
-      if group.number(after[i]) == group.number(after[newest]) and group.number(after[j]) == group.number(after[newest]) {
+      if group.number(after[i]) == group.number(after[newest])
+          and group.number(after[j]) == group.number(after[newest]) {
         are_linked(after, belts, i, j)
       }
     }
@@ -120,7 +124,9 @@ proof fn linked_to_itself(gears: [Gear], belts: [Belt], i: Int) {
 }
 
 proof fn a_step_links(gears: [Gear], belts: [Belt], i: Int, j: Int) {
-  require 0 <= i < gears.size, 0 <= j < gears.size, are_joined(belts, gears[i].wheel, gears[j].wheel)
+  require 0 <= i < gears.size,
+    0 <= j < gears.size,
+    are_joined(belts, gears[i].wheel, gears[j].wheel)
   claim are_linked(gears, belts, i, j)
 
   prove leads(gears, belts, Chain { path: [i, j] }, i, j)

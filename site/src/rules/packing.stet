@@ -48,11 +48,8 @@ type Packer {
 pub fn pack(take machine: Machine, trail: [Point]) -> Packed {
   var packer = Packer { stroke: Stroke.for_gears(trail), machine }
   packer.walk()
-  gaps = packer.gaps.filter(gap => gap.is_open(packer.machine))
-  Packed {
-    machine: packer.machine,
-    meetings: packer.joins + gaps.map(gap => Meeting.gap(gap.middle)),
-  }
+  marks = packer.gaps.filter_map(gap => gap.mark(packer.machine))
+  Packed { machine: packer.machine, meetings: packer.joins + marks.map(mark => Meeting.gap(mark)) }
 }
 
 // Roughly the wheels that `pack` would add. It skips the slow search for joins, so that it can keep
@@ -73,6 +70,18 @@ fn Packer.walk(edit self) {
 // Other gears may be in the way of a join, or may since have made one just beside the gap.
 fn Gap.is_open(self, machine: Machine) -> Bool {
   machine.gear_at(@middle) is none and machine.meshes_between(@from, @to, longest_join) == @detour
+}
+
+// A loop through a belt that's still unclosed always gets a mark. If a gear lies across the gap,
+// that goes between it and the nearest one of the other side.
+fn Gap.mark(self, machine: Machine) -> Point? {
+  if @is_open(machine) { return @middle }
+  (from, to) = (machine.gears[@from], machine.gears[@to])
+  if from.train != to.train or from.cluster == to.cluster { return none }
+  in_the_way = machine.gears[try machine.gear_at(@middle)]
+  others = machine.gears.filter(gear => gear.cluster != in_the_way.cluster)
+  nearest = try others.min_by(gear => gap_between(in_the_way.wheel, gear.wheel))
+  middle_between(in_the_way.wheel, nearest.wheel)
 }
 
 fn Packer.step(edit self) {
@@ -156,17 +165,20 @@ fn Packer.leave_gap(edit self, target: Size) {
   }
 
   last = @links[@links.size - 1]
-  (from, to) = (last.wheel().center(), beyond.center())
-  to_middle = F64(last.wheel().tip_radius()) + gap_between(last.wheel(), beyond) / 2.0
   @gaps.push(Gap {
     from: last.tip,
     to: target,
-    middle: from.mix(to, to_middle / distance(from, to)),
+    middle: middle_between(last.wheel(), beyond),
     detour: @machine.meshes_between(last.tip, target, longest_join),
   })
 }
 
 fn gap_between(a: Wheel, b: Wheel) -> F64 { a.distance_to(b.center()) - F64(b.tip_radius()) }
+
+fn middle_between(a: Wheel, b: Wheel) -> Point {
+  to_middle = F64(a.tip_radius()) + gap_between(a, b) / 2.0
+  a.center().mix(b.center(), to_middle / distance(a.center(), b.center()))
+}
 
 fn Packer.grow_chain(edit self) {
   var links = @first_links()

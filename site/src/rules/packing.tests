@@ -468,3 +468,27 @@ test "on a belted sheet a line meshes with all that it crosses or leaves a mark,
 
   expect closed > 20
 }
+
+test "a loop through a belt that can't close is marked, even if a gear lies across the gap" {
+  var machine = Machine()
+  for (x, y, teeth) in [
+    (7203, 4974, 26), (6438, 4378, 18), (5899, 3957, 13), (6270, 3112, 23), (7330, 2904, 26),
+    (4755, 2718, 26), (5556, 2876, 11), (4242, 3436, 14),
+  ] {
+    machine = machine.plus_wheel(Wheel { x, y, teeth })
+  }
+
+  trail = lines([(5449, 4379), (5551, 2617)])
+  (from, to) = (machine.gears[0].wheel, machine.gears[3].wheel)
+  outcomes = [false, true].map(is_crossed => {
+    packed = pack(machine.plus_belt(Belt { from, to, is_crossed }), trail)
+    for mark in marks(packed) {
+      expect width_at(mark, packed.machine) is some(width) and width >= 40.0
+      expect Stroke(trail).points.any(point => distance(point, mark) < 700.0)
+    }
+
+    (packed.machine.gears[0].cluster == packed.machine.gears[3].cluster, marks(packed).size)
+  })
+
+  expect outcomes.sorted() == [(false, 1), (true, 0)]
+}
