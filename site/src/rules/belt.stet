@@ -16,3 +16,5 @@ pub fn Belt.joins(self, a: Wheel, b: Wheel) -> Bool {
 pub fn Belt.passes_on(self, spin: Spin) -> Spin {
   if @is_crossed { spin.opposite() } else { spin }
 }
+
+pub fn Belt.switched(self) -> Belt { Belt { ..self, is_crossed: not @is_crossed } }
