@@ -1,6 +1,6 @@
 // How far each train has moved. A train has one position, so its gears can't get out of step.
 import ./gear { Gear, is_angle_of, ticks_per_tooth }
-import ./machine { Machine }
+import ./machine { Machine, has_wheel }
 import ./wheel { Wheel }
 
 // The motor's speed, in ticks a second.
@@ -108,8 +108,17 @@ pub spec fn goes_on(gear: Gear, motion: Motion, before: Machine, earlier: Motion
   }
 }
 
-// After a change to the machine, the oldest gear of each train goes on just as it was.
-pub fn Motion.carried(self, before: Machine, after: Machine) -> Motion {
+// After a change to the machine, the oldest gear of each train goes on just as it was. But if the
+// belts have changed, the `driven` gear does, and the rest of its train gives way.
+pub fn Motion.carried(self, before: Machine, after: Machine, driven: Wheel? = none) -> Motion {
+  claim every gear in after.gears {
+    if before.belts != after.belts
+        and gear.wheel == driven
+        and has_wheel(before.gears, gear.wheel) {
+      goes_on(gear, result, before, self)
+    }
+  }
+
   // Some gear of each train keeps its angle. That it's the oldest, and its speed, are only tested.
   claim every gear in after.gears {
     if (any former in before.gears { former.wheel == gear.wheel }) {
@@ -127,6 +136,12 @@ pub fn Motion.carried(self, before: Machine, after: Machine) -> Motion {
   }
 
   var trains = Map<Size, Train>(), leads = Map<Wheel, Int>()
+  if before.belts != after.belts
+      and after.gears.first_where(gear => gear.wheel == driven) is some(steady)
+      and before.gears.first_where(gear => gear.wheel == driven) is some(former) {
+    trains[steady.train] = @train_for(steady, former)
+  }
+
   for count, gear in after.gears {
     invariant every i in 0..count {
       if (any former in before.gears { former.wheel == after.gears[i].wheel }) {
@@ -158,16 +173,9 @@ pub fn Motion.carried(self, before: Machine, after: Machine) -> Motion {
 
     prove every i in 0..count { after.gears[i].wheel != gear.wheel }
     spec so_far = Motion { trains, leads }
-    travel = gear.spin.signed(@ticks(former) - gear.phase)
-    if not trains.has(gear.train) {
-      speed = @trains.get(former.train)?.speed else 0.0
-      trains[gear.train] = Train {
-        travel,
-        speed: if former.spin == gear.spin { speed } else { -speed },
-      }
-    }
-
-    ahead = travel - trains[gear.train].travel
+    own = @train_for(gear, former)
+    if not trains.has(gear.train) { trains[gear.train] = own }
+    ahead = own.travel - trains[gear.train].travel
     leads[gear.wheel] = (ahead + ticks_per_tooth / 2).floor_div(ticks_per_tooth)
     prove (Motion { trains, leads }.turned(gear) - @turned(former)).abs() <= 500
     prove every i in 0..count {
@@ -178,4 +186,13 @@ pub fn Motion.carried(self, before: Machine, after: Machine) -> Motion {
   }
 
   Motion { trains, leads }
+}
+
+// How the train of `gear` has to move, for that to have the angle and the speed that `former` has.
+fn Motion.train_for(self, gear: Gear, former: Gear) -> Train {
+  speed = @trains.get(former.train)?.speed else 0.0
+  Train {
+    travel: gear.spin.signed(@ticks(former) - gear.phase),
+    speed: if former.spin == gear.spin { speed } else { -speed },
+  }
 }

@@ -1,3 +1,4 @@
+import ./belting
 import ./gear { Phase, Spin }
 import ./wheel { Wheel }
 
@@ -129,4 +130,35 @@ test "meshed gears move tooth for tooth through any change, and through its undo
       if machine.gears.last() is some(gear) { motion.push(gear, Int(push)) }
     }
   }
+}
+
+test "as a belt is fitted, switched and undone, the driven gear carries on and the far side gives way" {
+  apart = row([0, 1, 3, 4])
+  (driver, from, to) = (each(0..4), each(0, 1), each(2, 3))
+  (a, b) = each((from, to), (to, from))
+  open = belting.drag(apart, apart.gears[a].wheel, apart.gears[b].wheel).machine
+  crossed = belting.drag(open, apart.gears[a].wheel, apart.gears[b].wheel).machine
+  var machine = copy apart, motion = Motion()
+  motion.push(machine.gears[3 - driver], 1234)
+  motion.run(5, driven: machine.gears[driver])
+  for (next, ratio) in [(open, 1), (crossed, -1), (open, 1)] {
+    carried = motion.carried(machine, next, driven: next.gears[driver].wheel)
+    moved = List.filled_by(4, i => carried.ticks(next.gears[i]) - motion.ticks(machine.gears[i]))
+    expect moved[driver] == 0 and moved.all(ticks => ticks.abs() <= 500)
+    expect moved[0] == -moved[1] and moved[2] == -moved[3]
+    rates = carried.rates(next, driven: next.gears[driver])
+    expect rates[driver] == 2500 and rates[a] == ratio * rates[b]
+    machine = next
+    motion = carried
+    motion.advance(0.13, machine.gears[driver], none)
+  }
+}
+
+test "a line that joins two trains still goes by the older, wherever the cord is" {
+  before = row([0, 1, 3, 4])
+  after = before.plus_wheel(Wheel { x: 1880, y: 1000, teeth: 10 })
+  var motion = Motion()
+  motion.run(2, driven: before.gears[3])
+  expect motion.carried(before, after, driven: after.gears[3].wheel)
+    == motion.carried(before, after)
 }

@@ -1,6 +1,7 @@
 // Keeps the machine moving, by its motor or by hand.
 import math { pi, tau }
 import ../rules/gear { Gear }
+import ../rules/invention { Invention }
 import ../rules/machine { Machine }
 import ../rules/motion { Motion }
 import ../rules/sheet { Point, bearing, distance }
@@ -29,7 +30,9 @@ task run {
 
 pub fn toggle_pause() { @is_paused = not @is_paused }
 
-pub fn carry(before: Machine, after: Machine) { @position = @position.carried(before, after) }
+pub fn carry(before: Machine, after: Invention) {
+  @position = @position.carried(before, after.machine, driven: after.driven_gear()?.wheel)
+}
 
 pub fn grab(point: Point) {
   @held = workshop.machine.gear_at(point).map(index => workshop.machine.gears[index])

@@ -73,7 +73,7 @@ fn new_seed() -> u16 { u16(Random.below(65536)) }
 
 fn show(next: Invention) {
   tools.cancel()
-  drive.carry(@machine, next.machine)
+  drive.carry(@machine, next)
   @invention = next
   @meetings = []
   @found_no_room = false
