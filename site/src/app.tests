@@ -260,8 +260,8 @@ test "a saved sheet that can't be read is told of, and isn't drawn over" {
   set_time_limit(120s)
   tab = blank_sheet()
 
-  // That's a sheet of one gear, in a format that's newer than this page.
-  unread = `"AgAAAAAJAAkAAAAMAA=="`
+  // One is in a format that's newer than this page, and the other is too short for its belts.
+  unread = each(`"AwAAAAAJAAkAAAAMAA=="`, `"AgAAAAAJAAkAAAAMAA=="`)
   tab.store(:local, "invention", unread)
   tab.reload()
   told = tab.screen()

@@ -370,6 +370,15 @@ pub fn Machine.without(self, index: Size) -> Machine {
     else panic("taking a gear out can't make the others overlap or jam")
 }
 
+// Where the gear at one end of a belt is among the gears.
+pub fn Machine.index_of(self, end: Wheel) -> Size {
+  proved require has_wheel(@gears, end)
+  claim never panics
+  claim @gears.get(result)?.wheel == end
+
+  @gears.find_where(gear => gear.wheel == end) else panic("a belt is on gears of its machine")
+}
+
 pub fn Machine.neighbors(self, index: Size) -> List<Size> {
   var found = List<Size>()
   for i, other in @gears {
