@@ -1,7 +1,7 @@
 // Steps and questions that the page's tests share. They go only by what the page has drawn.
 import test_tabs { BrowserTab, css, open_blank_tab, wait }
 import ./art/shapes
-import ./rules/sheet
+import ./rules/sheet { Point }
 
 fn open_on_device(address: Str, browser: Str, has_touch: Bool) -> BrowserTab {
   tab = open_blank_tab(browser: browser)
@@ -128,9 +128,68 @@ pub fn turned_in_step(before: [DrawnGear], after: [DrawnGear]) -> List<F64> {
 
 // Watches the machine for a fifth of a second, in which the motor can turn half a tooth.
 pub fn watch(tab: BrowserTab) -> List<F64> {
-  before = drawn_gears(tab)
+  (before, belts) = (drawn_gears(tab), drawn_belts(tab))
   wait(200ms)
-  turned_in_step(before, drawn_gears(tab))
+  turned = turned_in_step(before, drawn_gears(tab))
+  expect_belts_in_step(belts, drawn_belts(tab), before, turned)
+  turned
+}
+
+// `course` is the line that's stroked, and `shift` is how far along it the stitches have slid, which
+// is known only up to their `spacing`.
+pub data DrawnBelt { course: List<Point>, spacing: F64, shift: F64 }
+
+fn drawn_belt(attribute: fn(Str) -> Text) -> DrawnBelt {
+  numbers = numbers_in(attribute("d").replace("M", "").replace("L", " "))
+  DrawnBelt {
+    course: List.filled_by(numbers.size / 2, i => sheet.point(numbers[2 * i], numbers[2 * i + 1])),
+    spacing: numbers_in(attribute("stroke-dasharray")).sum(),
+    shift: -numbers_in(attribute("stroke-dashoffset"))[0],
+  }
+}
+
+fn numbers_in(text: Str) -> List<F64> {
+  text.split(' ').list().map(word => word.to_float() else panic("{word} isn't a number"))
+}
+
+pub fn drawn_belts(tab: BrowserTab) -> List<DrawnBelt> {
+  List.filled_by(tab.count(css(".belts .belt")), i => {
+    stitches = css(".belts .belt:nth-child({i + 1}) .stitches")
+    drawn_belt(name => tab.attribute(stitches, name) else panic("it has no {name}"))
+  })
+}
+
+// How many teeth clockwise a belt has carried the pulley of each gear that it goes round, by place.
+// It may not have moved by half a stitch.
+fn carried_by(before: DrawnBelt, after: DrawnBelt, gears: [DrawnGear]) -> Map<(Int, Int), F64> {
+  half = before.spacing / 2.0
+  teeth = ((after.shift - before.shift + half).floor_mod(before.spacing) - half) / 69.115
+  var carried = Map<(Int, Int), F64>()
+  for gear in gears {
+    axle = sheet.point(F64(gear.place.0), F64(gear.place.1))
+    wrap = before.course
+      .map(point => point - axle)
+      .filter(arm => arm.length().is_near(F64(11 * gear.teeth), 0.2))
+    if wrap.size > 2 { carried[gear.place] = if wrap[0].cross(wrap[1]) > 0.0 { teeth } else { -teeth } }
+  }
+
+  carried
+}
+
+// Expects each belt to go round two gears, and to have travelled just as they have turned.
+pub fn expect_belts_in_step(
+  before: [DrawnBelt],
+  after: [DrawnBelt],
+  gears: [DrawnGear],
+  turned: [F64],
+) {
+  for i, belt in before {
+    carried = carried_by(belt, after[i], gears)
+    expect carried.size == 2
+    for j, gear in gears {
+      if carried.get(gear.place) is some(teeth) { expect teeth.is_near(turned[j], 0.003) }
+    }
+  }
 }
 
 pub fn circle(x: Int, y: Int, radius: Int) -> List<(Int, Int)> {

@@ -1,6 +1,7 @@
 // The outlines of gears, as SVG paths. Each is centered on the origin, with a tooth due east.
 import math { tau }
 import ../rules/machine { Machine }
+import ../rules/pulley
 import ../rules/sheet { Point, polar }
 import ../rules/wheel { Teeth, Wheel, radius_per_tooth, tooth_reach }
 
@@ -51,7 +52,11 @@ pub fn body(teeth: Teeth) -> Text {
   count = if teeth < 12 { 3 + teeth % 2 } else { 4 + teeth % 3 }
   for i in 0..count {
     (from, to) = (tau * F64(i) / F64(count), tau * F64(i + 1) / F64(count))
-    path += if teeth < 12 { drilled_hole(teeth, from) } else { between_spokes(teeth, from, to) }
+    path += if teeth < 12 {
+      drilled_hole(hub_radius(teeth), teeth * radius_per_tooth - root_depth, from)
+    } else {
+      between_spokes(teeth, from, to)
+    }
   }
 
   path
@@ -59,10 +64,18 @@ pub fn body(teeth: Teeth) -> Text {
 
 pub fn hub_radius(teeth: Teeth) -> Int { 8 + 3 * teeth }
 
-fn drilled_hole(teeth: Teeth, angle: F64) -> Text {
-  (inner, outer) = (hub_radius(teeth), teeth * radius_per_tooth - root_depth)
-  radius = (outer - inner) / 4
-  center = polar(F64(inner + outer) / 2.0, angle)
+// The pulley on a belted gear's hub, with holes that show it turning. Fill it by the even-odd rule.
+pub fn pulley_body(teeth: Teeth) -> Text {
+  outer = pulley.radius(teeth)
+  holes = List.filled_by(4, i => drilled_hole(hub_radius(teeth), outer - 30, tau * F64(i) / 4.0))
+  disc(sheet.point(0.0, 0.0), outer) + holes.join("")
+}
+
+fn drilled_hole(inner: Int, outer: Int, angle: F64) -> Text {
+  disc(polar(F64(inner + outer) / 2.0, angle), (outer - inner) / 4)
+}
+
+fn disc(center: Point, radius: Int) -> Text {
   half = "a{radius} {radius} 0 1 0"
   "M{coordinates(center)}m{-radius} 0{half} {2 * radius} 0{half} {-2 * radius} 0Z"
 }

@@ -379,6 +379,8 @@ pub fn Machine.index_of(self, end: Wheel) -> Size {
   @gears.find_where(gear => gear.wheel == end) else panic("a belt is on gears of its machine")
 }
 
+pub fn Machine.has_belt_on(self, wheel: Wheel) -> Bool { @belts.any(belt => belt.is_on(wheel)) }
+
 pub fn Machine.neighbors(self, index: Size) -> List<Size> {
   var found = List<Size>()
   for i, other in @gears {

@@ -41,7 +41,7 @@ pub spec fn Motion.turned(self, gear: Gear) -> Int {
   if gear.spin == :clockwise { gear.phase + forward } else { gear.phase - forward }
 }
 
-fn Motion.ticks(self, gear: Gear) -> Int { gear.ticks(@travel(gear)) }
+pub fn Motion.ticks(self, gear: Gear) -> Int { gear.ticks(@travel(gear)) }
 
 // The angle at which a gear is drawn.
 pub fn Motion.degrees(self, gear: Gear) -> F64 {

@@ -5,6 +5,7 @@ import ../rules/packing
 import ../state/drive
 import ../state/tools
 import ../state/workshop
+import ./belts { Belts }
 
 pub view Gears() {
   <path class="frame" d={shapes.frame(workshop.machine)}/>
@@ -13,6 +14,7 @@ pub view Gears() {
       <Cog gear={gear} is_doomed={tools.doomed.has(i)}/>
     }
   </g>
+  <Belts/>
   for i, meeting in workshop.meetings key i {
     if meeting is :gap(middle) {
       <circle class="gap" cx={middle.x} cy={middle.y} r="150"/>
@@ -23,6 +25,7 @@ pub view Gears() {
 view Cog(gear: Gear, is_doomed: Bool) {
   // As a live value, this isn't worked out again for each frame.
   live outline = shapes.body(gear.wheel.teeth)
+  live has_pulley = workshop.machine.has_belt_on(gear.wheel)
 
   <g
     class="gear"
@@ -36,8 +39,17 @@ view Cog(gear: Gear, is_doomed: Bool) {
       fill={shapes.metal(gear.wheel)}
       transform="rotate({drive.position.degrees(gear).to_fixed(2)})"
     />
+    if @has_pulley { <Pulley gear={gear}/> }
     <circle r={shapes.hub_radius(gear.wheel.teeth)} fill={shapes.steel}/>
     <circle r="9" fill={shapes.ink}/>
+  </g>
+}
+
+view Pulley(gear: Gear) {
+  live outline = shapes.pulley_body(gear.wheel.teeth)
+
+  <g class="pulley" transform="rotate({drive.position.degrees(gear).to_fixed(2)})">
+    <path d={@outline} fill={shapes.steel}/>
   </g>
 }
 
