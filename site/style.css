@@ -59,7 +59,7 @@ h1 em { color: var(--brass) }
   .workshop > header { grid-area: header; justify-content: space-between }
   .workshop > .desk { grid-area: desk }
   .workshop > footer { display: contents }
-  .workshop .tools { grid-area: tools }
+  .workshop .tools { grid-area: tools; min-height: 0 }
   .workshop .message { grid-area: message }
 
   .workshop :is(.tools, .message) {
@@ -68,8 +68,10 @@ h1 em { color: var(--brass) }
     padding: 0 0.5rem;
   }
 
+  /* The buttons give up some of their height if they have to. */
   .workshop .tools button {
-    flex: none;
+    flex: 0 1 2.6rem;
+    min-height: 0;
     flex-direction: row;
     justify-content: start;
     gap: 0.4rem;

@@ -170,7 +170,7 @@ test "a friend can only turn and hunt, isn't shown the cord, and saves nothing" 
   friend = blank_sheet(browser: "friend")
   drag(friend, [(9000, 6000)])
   friend.click("Wire")
-  all_tools: List<Text> = ["Draw", "Erase", "Wire", "Turn", "Hunt"]
+  all_tools: List<Text> = ["Draw", "Belt", "Erase", "Wire", "Turn", "Hunt"]
   own_buttons = ["New", "Undo", "Redo", "Share"]
   expect friend.texts(css(".tools button")) == all_tools and friend.count(css(".confession")) == 1
   expect own_buttons.all(label => friend.is_visible(label))

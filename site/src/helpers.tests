@@ -39,6 +39,41 @@ pub fn draw_idle_loop(tab: BrowserTab) {
   drag(tab, [(5000, 4500), (6900, 4500), (5950, 2855), (5000, 4500)])
 }
 
+// An upper line of ten gears, whose first is wired, and a lower one of four. The Belt is chosen.
+pub fn two_lines_to_belt() -> BrowserTab {
+  tab = blank_sheet()
+  tab.set_frame_rate(10)
+  drag(tab, [(1500, 1500), (10500, 1500)])
+  drag(tab, [(2000, 5000), (5000, 5000)])
+  tab.click("Wire")
+  drag(tab, [(1500, 1500)])
+  tab.click("Belt")
+  tab
+}
+
+// The same, with a belt from the first gear to the third of the lower line.
+pub fn belted_lines() -> BrowserTab {
+  tab = two_lines_to_belt()
+  drag(tab, [(1500, 1500), (4072, 5000)])
+  tab
+}
+
+// Whether each belt is crossed, going by the way that it winds round its two pulleys.
+pub fn crossings(tab: BrowserTab) -> List<Bool> {
+  drawn_belts(tab).map(belt => {
+    (points, last) = (belt.course, belt.course.size - 2)
+    bends = [0, last - 2].map(i => (points[i + 1] - points[i]).cross(points[i + 2] - points[i + 1]))
+    (bends[0] > 0.0) != (bends[1] > 0.0)
+  })
+}
+
+// Which way each gear is turning: "+" for clockwise, "-" for counterclockwise and "0" for neither.
+pub fn directions(tab: BrowserTab) -> Text {
+  watch(tab).map(teeth => if teeth > 0.0 { "+" } else if teeth < 0.0 { "-" } else { "0" }).join("")
+}
+
+pub fn message(tab: BrowserTab) -> List<Text> { tab.texts(css(".message p")) }
+
 // The first click only brings the lens there, if it was far away.
 pub fn unplug(tab: BrowserTab, appliance: Str) {
   for _ in 0..2 { drag(tab, [place_of(tab, ".{appliance} .outlet")]) }

@@ -11,14 +11,17 @@ const pulley_per_tooth = radius_per_tooth / 2
 // How far a belt travels while its gears turn by one tick, whatever their size.
 pub const travel_per_tick = tau * F64(pulley_per_tooth) / F64(ticks_per_tooth)
 
+// A belt that's being dragged goes round a finger of this radius.
+const finger = 60.0
+
 // How many straight pieces make up a belt's way round one pulley.
 const pieces = 32
 
 pub fn radius(teeth: Teeth) -> Int { teeth * pulley_per_tooth }
 
-pub data Pulley { center: Point, radius: F64 }
+data Pulley { center: Point, radius: F64 }
 
-pub fn Pulley.on(wheel: Wheel) -> Pulley {
+fn Pulley.on(wheel: Wheel) -> Pulley {
   Pulley { center: wheel.center(), radius: F64(radius(wheel.teeth)) }
 }
 
@@ -30,8 +33,17 @@ pub fn Course.of(belt: Belt) -> Course {
   Course.round(Pulley.on(belt.from), Pulley.on(belt.to), is_crossed: belt.is_crossed)
 }
 
+// A belt that has been put on `start`, and pulled to a pointer that may be over another wheel.
+pub fn Course.pulled(start: Wheel, end: Wheel?, pointer: Point) -> Course {
+  first = Pulley.on(start)
+  if end is some(wheel) and wheel != start { return Course.round(first, Pulley.on(wheel)) }
+  reach = max(distance(first.center, pointer), first.radius)
+  center = first.center + polar(reach, bearing(first.center, pointer))
+  Course.round(first, Pulley { center, radius: finger })
+}
+
 // Neither pulley may be inside the other.
-pub fn Course.round(first: Pulley, second: Pulley, is_crossed: Bool = false) -> Course {
+fn Course.round(first: Pulley, second: Pulley, is_crossed: Bool = false) -> Course {
   heading = bearing(first.center, second.center)
 
   // A crossed belt meets its second pulley on the opposite side, as if that were inside out.

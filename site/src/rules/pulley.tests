@@ -33,3 +33,14 @@ test "an open belt on equal pulleys is as long as one of them is round, and twic
 
   expect Course.of(belt).length().is_near(691.15 + 10000.0, 0.5)
 }
+
+test "a dragged belt reaches the pointer, even one that's on its own axle" (
+  start: Wheel,
+  to: Wheel,
+) {
+  for pointer in [to.center(), start.center()] {
+    points = Course.pulled(start, none, pointer).points()
+    expect points.all(point => point.is_finite())
+    expect points.any(point => distance(point, pointer) <= max(60.1, F64(11 * start.teeth) + 0.1))
+  }
+}

@@ -1,6 +1,8 @@
 // What pressing, moving and letting go on the sheet do, with each tool.
+import ../rules/belting { Outcome }
 import ../rules/eraser
 import ../rules/sheet { Point, distance }
+import ../rules/wheel { Wheel }
 import ./drive
 import ./hunt
 import ./workshop
@@ -9,6 +11,7 @@ const click_slop = 200.0
 
 pub table Tool | label: Str {
   pen          | "Draw"
+  belt         | "Belt"
   eraser       | "Erase"
   cord         | "Wire"
   hand         | "Turn"
@@ -29,7 +32,14 @@ var holder = Input.keyboard
 // Whether the press was inside the lens. A tap elsewhere only brings the lens there.
 var is_aimed = false
 
+// What came of the latest gesture, if that was a drag between gears with the belt.
+pub var belt_news: Outcome? = none
+
 pub live is_pressed = not @trail.is_empty()
+
+// The wheels that a belt is being dragged from and to.
+pub live belt_start = if @tool == :belt and @is_pressed { wheel_at(@trail[0]) } else { none }
+pub live belt_end = if @belt_start is none { none } else { wheel_at(@pointer) }
 
 // The gears that the eraser has passed over, which go when it's lifted.
 pub live doomed = if @tool == :eraser {
@@ -42,6 +52,10 @@ pub live doomed = if @tool == :eraser {
 pub live offered = Tool.all.filter(each => not workshop.is_visiting or each is :hand | :lens)
 
 tested claim @offered.has(@tool)
+
+fn wheel_at(point: Point) -> Wheel? {
+  workshop.machine.gears[try workshop.machine.gear_at(point)].wheel
+}
 
 pub fn choose(chosen: Tool) {
   cancel()
@@ -73,8 +87,12 @@ pub fn move_to(input: Input, point: Point) {
 
 pub fn release(input: Input) {
   if not is_held_by(input) { return }
+  var news: Outcome? = none
   match @tool {
     :pen => workshop.draw(@trail)
+    :belt => if (@belt_start, @belt_end) is (some(from), some(to)) {
+      news = workshop.belt(from, to)
+    }
     :eraser => workshop.erase(@doomed)
     :cord => if workshop.machine.gear_at(@pointer) is some(gear) { workshop.wire(gear) }
     :hand => {}
@@ -82,9 +100,11 @@ pub fn release(input: Input) {
   }
 
   cancel()
+  @belt_news = news
 }
 
 pub fn cancel() {
   @trail = []
+  @belt_news = none
   drive.let_go()
 }

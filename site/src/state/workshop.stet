@@ -4,12 +4,14 @@ import router
 import storage
 import extra/undo
 import widgets/toasts
+import ../rules/belting { Outcome }
 import ../rules/invention { Invention }
 import ../rules/machine { Machine }
 import ../rules/packing { Meeting }
 import ../rules/patent
 import ../rules/samples { Sample }
 import ../rules/sheet { Point }
+import ../rules/wheel { Wheel }
 import ./drive
 import ./hunt
 import ./tools
@@ -107,6 +109,12 @@ pub fn draw(trail: [Point]) {
   change(@invention.rebuilt(packed.machine))
   @found_no_room = packed.machine.gears.size == count
   @meetings = packed.meetings
+}
+
+pub fn belt(from: Wheel, to: Wheel) -> Outcome {
+  belted = belting.drag(@machine, from, to)
+  change(@invention.rebuilt(belted.machine))
+  belted.outcome
 }
 
 pub fn wire(gear: Size) { change(Invention(@machine, new_seed(), driver: gear)) }

@@ -4,7 +4,9 @@ import ../art/shapes
 import ../rules/belt { Belt }
 import ../rules/gear { Gear }
 import ../rules/pulley { Course }
+import ../rules/wheel { Wheel }
 import ../state/drive
+import ../state/tools
 import ../state/workshop
 
 pub view Belts() {
@@ -19,8 +21,15 @@ pub view Belts() {
 view Running(belt: Belt, gear: Gear) {
   live course = Course.of(belt)
 
-  <g class="belt" class.crossed={belt.is_crossed} class.idle={gear.train != workshop.driven_train}>
+  <g class="belt" class.idle={gear.train != workshop.driven_train}>
     <Strap course={@course} ticks={drive.position.ticks(gear)}/>
+  </g>
+}
+
+// The belt that's following a drag.
+pub view Dragged(start: Wheel) {
+  <g class="belt dragged">
+    <Strap course={Course.pulled(start, tools.belt_end, tools.pointer)} ticks={0}/>
   </g>
 }
 

@@ -4,6 +4,7 @@ import ../state/keys
 import ../state/tools
 import ../state/hunt
 import ../state/workshop
+import ./belts
 import ./gears
 import ./underside
 
@@ -50,6 +51,7 @@ pub view Board() {
         <g transform={if @is_upright { "translate({height} 0) rotate(90)" } else { "rotate(0)" }}>
           <gears.Gears/>
           if tools.tool == :pen and tools.is_pressed { <gears.Sketch/> }
+          if tools.belt_start is some(start) { <belts.Dragged start={start}/> }
           if hunt.is_solved or tools.tool == :cord {
             <underside.Confession/>
           } else if tools.tool == :lens {

@@ -60,7 +60,7 @@ test "a phone that's held sideways shows the tools, and a click puts a gear unde
 
 // The wide ones are the smallest, the largest, and those on each side of a change of layout.
 fn windows() -> List<(Int, Int)> {
-  var sizes: List<(Int, Int)> = [(844, 390), (740, 340), (390, 800), (320, 568)]
+  var sizes: List<(Int, Int)> = [(844, 390), (740, 340), (390, 800), (360, 640), (320, 568)]
   for width in [640, 800, 801, 960, 961, 2560] {
     for height in [320, 448, 449, width - 1] { sizes.push((width, height)) }
   }
@@ -88,7 +88,7 @@ test "in any window, every part shows whole and none covers another, for the mak
     tab.resize(width, height)
     parts =
       tab.bounding_boxes(css("h1, header button, #sheet, .caption, footer button, .message p"))
-    expect parts.size == (if is_friend { 9 } else { 15 }) + (if is_solved { 1 } else { 0 })
+    expect parts.size == (if is_friend { 9 } else { 16 }) + (if is_solved { 1 } else { 0 })
     for i, part in parts {
       expect is_inside(part, window(width, height))
       expect not parts[..i].any(other => other.overlaps(shrunk(part)))
@@ -101,7 +101,7 @@ test "in any window, every part shows whole and none covers another, for the mak
     expect not box_of(tab, ".message p").overlaps(shrunk(desk))
     expect not tab.overflows_horizontally(css("html, footer button, .message p"))
     expect tab.texts(css(".tools button")).join(" ")
-      == if is_friend { "Turn Hunt" } else { "Draw Erase Wire Turn Hunt" }
+      == if is_friend { "Turn Hunt" } else { "Draw Belt Erase Wire Turn Hunt" }
   }
 }
 
@@ -116,4 +116,15 @@ test "the sheet stays put when the message and the caption change" {
   tab.click("Hunt")
   unplug(tab, "motor")
   expect tab.is_visible("Hide it again") and box_of(tab, "#sheet") == sheet
+}
+
+test "the six tools and their names fit the smallest windows that five did" {
+  set_time_limit(120s)
+  tab = blank_sheet(has_touch: each(false, true))
+  for (width, height) in [(260, 568), (300, 568), (568, 300), (480, 320), (961, 300)] {
+    tab.resize(width, height)
+    tools = tab.bounding_boxes(css(".tools button"))
+    expect tools.size == 6 and not tab.overflows_horizontally(css(".tools button"))
+    expect tools.all(tool => is_inside(tool, window(width, height)) and tool.height >= 32.0)
+  }
 }

@@ -1,4 +1,5 @@
 // A line that says what has just happened, or what to try next.
+import ../rules/belting { Outcome }
 import ../rules/cords { Appliance }
 import ../rules/packing { Meeting }
 import ../state/hunt
@@ -19,13 +20,16 @@ fn advice() -> Text {
     return "The sheet is blank. Draw any line, and it fills with gears."
   }
 
+  if belt_advice(tools.belt_news) is some(said) { return said }
   if hunt.is_solved {
     return "You found the plug in {hunt.pulled.size.with_noun("try", "tries")}!"
   }
 
-  news = pen_advice(workshop.meetings, workshop.found_no_room, workshop.idle_count)
+  has_belts = not workshop.machine.belts.is_empty()
+  news = pen_advice(workshop.meetings, workshop.found_no_room, workshop.idle_count, has_belts)
   match tools.tool {
     :pen => news
+    :belt => "Drag from one gear to another to belt them. Do it again to cross the belt."
     :eraser if workshop.idle_count > 0 => news
     :eraser => "Click a gear or rub over several to take them out."
     :cord => "No peeking, friends. Click the gear that the cord should drive."
@@ -35,7 +39,7 @@ fn advice() -> Text {
   }
 }
 
-fn pen_advice(meetings: [Meeting], found_no_room: Bool, idle_count: Int) -> Text {
+fn pen_advice(meetings: [Meeting], found_no_room: Bool, idle_count: Int, has_belts: Bool) -> Text {
   if meetings.any(meeting => meeting is :gap(_)) {
     return "No gears would fit and turn at the red mark, so there's a gap."
   }
@@ -43,12 +47,19 @@ fn pen_advice(meetings: [Meeting], found_no_room: Bool, idle_count: Int) -> Text
   if found_no_room { return "There's no room for another gear along that line." }
   var news = List<Text>()
   if meetings.has(:recounted) {
-    news.push("An odd number of gears would have jammed that loop, so it got an even number.")
+    // A loop through a belt may need an odd number.
+    news.push(
+      if has_belts {
+        "That loop would have jammed, so it got a different number of gears."
+      } else {
+        "An odd number of gears would have jammed that loop, so it got an even number."
+      }
+    )
   }
 
   if idle_count > 0 {
     news.push("{idle_count.with_noun("gear is", "gears are")} standing still.")
-    news.push("Draw a line from there to a moving gear.")
+    news.push("Draw a line or a belt from there to a moving gear.")
   }
 
   if news.is_empty() {
@@ -56,6 +67,14 @@ fn pen_advice(meetings: [Meeting], found_no_room: Bool, idle_count: Int) -> Text
   }
 
   news.join(" ")
+}
+
+table belt_advice(news: Outcome?) -> Str? {
+  some(:came_crossed) => "An open belt would have jammed, so this one is crossed."
+  some(:meshed)       => "Those two are meshed already."
+  some(:full)         => "A sheet holds 40 belts."
+  some(:would_jam)    => "That would jam the machine, so the belt stays as it is."
+  else                => none
 }
 
 table hunt_advice(last_pulled: Appliance?) -> Str {

@@ -1,13 +1,11 @@
 // What the page shows and says when a line makes a loop.
 import test_tabs { BrowserTab, css }
-import ../helpers { blank_sheet, contacts, drag, draw_idle_loop, drawn_gears }
+import ../helpers { blank_sheet, contacts, drag, draw_idle_loop, drawn_gears, message }
 import ../rules/sheet { point }
 
 with test_tabs
 
 const plain = "Draw any line, and it fills with gears. Touch an old line to mesh with it."
-
-fn message(tab: BrowserTab) -> List<Text> { tab.texts(css(".message p")) }
 
 fn number(tab: BrowserTab, name: Str) -> F64 {
   tab.attribute(css(".gap"), name)?.to_float() else panic("the mark has no {name}")
@@ -35,7 +33,8 @@ test "a loop that can't close gets a red mark in its gap and a word of why, unti
 
   drag(tab, [(9000, 6000)])
   expect tab.count(css(".gap")) == 0
-  expect message(tab) == ["1 gear is standing still. Draw a line from there to a moving gear."]
+  expect message(tab)
+    == ["1 gear is standing still. Draw a line or a belt from there to a moving gear."]
 }
 
 test "a loop says so if its count had to change, and otherwise says nothing of it" {
@@ -56,20 +55,21 @@ test "a changed count is told first, and then the gears that are standing still"
   tab = blank_sheet()
   draw_idle_loop(tab)
   expect message(tab) == [
-    "An odd number of gears would have jammed that loop, so it got an even number. 7 gears are standing still. Draw a line from there to a moving gear.",
+    "An odd number of gears would have jammed that loop, so it got an even number. 7 gears are standing still. Draw a line or a belt from there to a moving gear.",
   ]
 }
 
 test "whatever a line meets, a gap is told alone, and otherwise no news of it hides other news" {
   kinds = [Meeting.linked, Meeting.closed, Meeting.recounted, Meeting.gap(point(0.0, 0.0))]
+  (has_belts, recount) = each((false, "An odd number"), (true, "That loop would have jammed"))
   for first in kinds {
     for second in kinds {
       for idle_count in 0..=2 {
         meetings = [first, second]
-        said = pen_advice(meetings, false, idle_count)
+        said = pen_advice(meetings, false, idle_count, has_belts)
         has_gap = meetings.has(kinds[3])
         expect said.starts_with("No gears would fit") == has_gap
-        expect said.starts_with("An odd number") == (not has_gap and meetings.has(:recounted))
+        expect said.starts_with(recount) == (not has_gap and meetings.has(:recounted))
         expect said.ends_with("to a moving gear.") == (not has_gap and idle_count > 0)
       }
     }

@@ -14,3 +14,14 @@ footer { display: flex; align-items: center; gap: 0.4rem 1.25rem; height: 4.5rem
 @media (max-width: 26rem) {
   footer { height: 9rem }
 }
+
+/* Here the tools would otherwise squeeze the message that's beside them. */
+@media (60rem < width <= 68rem) {
+  .tools button { padding-inline: 0.5rem }
+}
+
+/* And here they'd be too narrow for their names. */
+@media (width < 20rem) {
+  .tools { gap: 0.1rem }
+  .tools button { font-size: 0.8rem }
+}

@@ -5,6 +5,7 @@ import ./message { Message }
 
 table icon_of(tool: Tool) -> icons.Drawing {
   :pen    => icons.pen_tool
+  :belt   => icons.infinity
   :eraser => icons.eraser
   :cord   => icons.plug
   :hand   => icons.hand
