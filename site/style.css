@@ -59,7 +59,7 @@ h1 em { color: var(--brass) }
   .workshop > header { grid-area: header; justify-content: space-between }
   .workshop > .desk { grid-area: desk }
   .workshop > footer { display: contents }
-  .workshop .tools { grid-area: tools; min-height: 0 }
+  .workshop .tools { grid-area: tools; min-height: 0; margin-bottom: 0.3rem }
   .workshop .message { grid-area: message }
 
   .workshop :is(.tools, .message) {

@@ -60,6 +60,11 @@ fn arc(center: Point, reach: F64, start: F64, sweep: F64) -> List<Point> {
   List.filled_by(pieces + 1, i => center + polar(reach, start + sweep * F64(i) / F64(pieces)))
 }
 
+// The straight parts, each from one pulley to the other.
+pub fn Course.runs(self) -> List<(Point, Point)> {
+  [(@first[pieces], @second[0]), (@second[pieces], @first[0])]
+}
+
 // The whole way round, and back to where it began.
 pub fn Course.points(self) -> List<Point> { @first + @second + [@first[0]] }
 

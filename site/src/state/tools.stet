@@ -1,4 +1,5 @@
 // What pressing, moving and letting go on the sheet do, with each tool.
+import ../rules/belt { Belt }
 import ../rules/belting { Outcome }
 import ../rules/eraser
 import ../rules/sheet { Point, distance }
@@ -41,11 +42,17 @@ pub live is_pressed = not @trail.is_empty()
 pub live belt_start = if @tool == :belt and @is_pressed { wheel_at(@trail[0]) } else { none }
 pub live belt_end = if @belt_start is none { none } else { wheel_at(@pointer) }
 
-// The gears that the eraser has passed over, which go when it's lifted.
+// The gears and belts that the eraser has passed over, which go when it's lifted.
 pub live doomed = if @tool == :eraser {
   eraser.gears_under(workshop.machine, @trail)
 } else {
   Set<Size>()
+}
+
+pub live doomed_belts = if @tool == :eraser {
+  eraser.belts_under(workshop.machine, @trail, @doomed)
+} else {
+  List<Belt>()
 }
 
 // A friend can't change the machine, or look up its secret.
@@ -91,9 +98,9 @@ pub fn release(input: Input) {
   match @tool {
     :pen => workshop.draw(@trail)
     :belt => if (@belt_start, @belt_end) is (some(from), some(to)) {
-      news = workshop.belt(from, to)
+      news = workshop.drag_belt(from, to)
     }
-    :eraser => workshop.erase(@doomed)
+    :eraser => workshop.erase(@doomed, @doomed_belts)
     :cord => if workshop.machine.gear_at(@pointer) is some(gear) { workshop.wire(gear) }
     :hand => {}
     :lens => if @is_aimed and distance(@trail[0], @pointer) < click_slop { hunt.pull(@pointer) }

@@ -1,4 +1,4 @@
-// Fitting and switching belts on the page.
+// Fitting, switching and erasing belts on the page.
 import test_tabs { css, wait }
 import ../helpers {
   belted_lines, blank_sheet, crossings, directions, drag, drawn_belts, drawn_gears, gear_count,
@@ -167,4 +167,34 @@ test "a refusal is told even while the plug is out" {
   tab.click("Belt")
   drag(tab, [(1500, 1500), (2470, 1500)])
   expect message(tab) == ["Those two are meshed already."] and tab.is_visible("Hide it again")
+}
+
+test "a rub over bare paper takes just the belt that it has shown, which frees the other" {
+  set_time_limit(120s)
+  tab = belted_lines()
+  drag(tab, [(2470, 1500), (2000, 5000)])
+  wait(1s)
+  tab.click("Erase")
+  hold(tab, [(3300, 3900), (4000, 3900)])
+  expect tab.count(css(".doomed")) == 1 and tab.count(css(".belt.doomed:first-child")) == 1
+  tab.pointer_up()
+  expect crossings(tab) == [true] and directions(tab) == with_open_belt
+
+  tab.click("Belt")
+  drag(tab, [(2470, 1500), (2000, 5000)])
+  expect crossings(tab) == [false] and directions(tab) == with_crossed_belt
+}
+
+test "an erased gear takes its belt, and one Undo brings both back" {
+  set_time_limit(120s)
+  tab = belted_lines()
+  tab.click("Erase")
+  hold(tab, [(4072, 5000)])
+  expect tab.count(css(".gear.doomed")) == 1 and tab.count(css(".belt.doomed")) == 1
+  tab.pointer_up()
+  expect gear_count(tab) == 13 and crossings(tab) == []
+  expect message(tab)
+    == ["3 gears are standing still. Draw a line or a belt from there to a moving gear."]
+  tab.click("Undo")
+  expect gear_count(tab) == 14 and crossings(tab) == [false] and tab.count(css(".idle")) == 0
 }

@@ -4,6 +4,7 @@ import router
 import storage
 import extra/undo
 import widgets/toasts
+import ../rules/belt { Belt }
 import ../rules/belting { Outcome }
 import ../rules/invention { Invention }
 import ../rules/machine { Machine }
@@ -111,7 +112,7 @@ pub fn draw(trail: [Point]) {
   @meetings = packed.meetings
 }
 
-pub fn belt(from: Wheel, to: Wheel) -> Outcome {
+pub fn drag_belt(from: Wheel, to: Wheel) -> Outcome {
   belted = belting.drag(@machine, from, to)
   change(@invention.rebuilt(belted.machine))
   belted.outcome
@@ -121,8 +122,9 @@ pub fn wire(gear: Size) { change(Invention(@machine, new_seed(), driver: gear)) 
 
 pub fn hide_cord() { change(@invention.hidden_again(new_seed())) }
 
-pub fn erase(doomed: Set<Size>) {
+pub fn erase(doomed: Set<Size>, doomed_belts: [Belt]) {
   var left = copy @machine
+  for belt in doomed_belts { left = left.without_belt(belt) }
   for index in reverse 0..left.gears.size {
     if doomed.has(index) { left = left.without(index) }
   }
