@@ -18,9 +18,11 @@ pub fn Sample.machine(self) -> Machine {
   built
 }
 
-// Whether New could make these very gears again.
+// Whether New could make this very drawing again. No sample has a belt.
 pub fn is_sample(machine: Machine) -> Bool {
-  Sample.all.any(sample => have_same_gears(machine, sample.machine()))
+  claim if not machine.belts.is_empty() { not result }
+
+  machine.belts.is_empty() and Sample.all.any(sample => have_same_gears(machine, sample.machine()))
 }
 
 // Only places and sizes count, since a line that's drawn and then erased can change the rest.

@@ -155,3 +155,17 @@ test "New asks about a drawing that couldn't be saved, and Keep it keeps that" {
   tab.click("Keep it")
   expect gear_count(tab) == 1 and tab.is_enabled("Undo")
 }
+
+test "a sample with a belt on it is the maker's own, until that's undone" {
+  set_time_limit(120s)
+  tab = open_tab("/")
+  tab.click("Belt")
+  drag(tab, [place_of(tab, ".gear:first-child"), place_of(tab, ".gear:last-child")])
+  choose_new(tab, "Blank sheet")
+  expect is_asking(tab)
+  tab.click("Keep it")
+  expect tab.count(css(".belt")) == 1
+  tab.click("Undo")
+  choose_new(tab, "Blank sheet")
+  expect not is_asking(tab) and gear_count(tab) == 0
+}
