@@ -1,7 +1,8 @@
 import test_tabs { css, open_tab, wait }
 import ./helpers {
-  blank_sheet, clashes, drag, drawn_gears, gear_count, hold, pictured_gears, place_of, point_at,
-  teeth_turned, transform_of, watch,
+  belted_lines, blank_sheet, clashes, crossings, directions, drag, drawn_belts, drawn_gears,
+  gear_count, hold, pictured_belts, pictured_gears, place_of, point_at, send_to_friend,
+  teeth_turned, transform_of, unplug, watch,
 }
 
 with test_tabs
@@ -270,4 +271,35 @@ test "a saved sheet that can't be read is told of, and isn't drawn over" {
   expect told.contains("Your saved sheet can't be read, so here's a sample.")
   tab.reload()
   expect not tab.screen().contains("can't be read")
+}
+
+test "a crossed belt outlasts wiring and a reload, is in the picture, and runs for a friend" {
+  set_time_limit(240s)
+  tab = belted_lines()
+  drag(tab, [(1500, 1500), (4072, 5000)])
+  tab.click("Wire")
+  for place in [(2000, 5000), (1500, 1500)] { drag(tab, [place]) }
+  tab.reload()
+  expect crossings(tab) == [true]
+
+  tab.click("Save picture")
+  file = tab.downloads()[0].text()
+  groups = file.split_text("<g ").list()[1..]
+  expect groups[0].contains(`to="360" dur="10400ms"`)
+    and groups[12].contains(`to="-360" dur="6400ms"`)
+  expect pictured_belts(file, 0).map(belt => belt.course)
+    == drawn_belts(tab).map(belt => belt.course)
+
+  friend = send_to_friend(tab)
+  friend.set_frame_rate(10)
+  wait(1s)
+  expect crossings(friend) == [true] and directions(friend) == "+-+-+-+-+-" + "-+-+"
+  expect friend.texts(css(".tools button")) == ["Turn", "Hunt"]
+  friend.click("Hunt")
+  unplug(friend, "motor")
+  wait(3s)
+  expect directions(friend) == "0".repeat(14)
+  friend.click("Hide it again")
+  wait(1s)
+  expect crossings(friend) == [true] and directions(friend) == "+-+-+-+-+-" + "-+-+"
 }

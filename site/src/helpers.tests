@@ -247,7 +247,7 @@ fn number_between(text: Str, start: Str, end: Str) -> F64 {
 // The gears of a saved picture, once it has run for some milliseconds.
 pub fn pictured_gears(file: Str, time: Int) -> List<DrawnGear> {
   outlines = List.filled_by(19, i => shapes.body(8 + i))
-  file.split_text("<g ").list()[1..].map(group => {
+  file.split_text("<g transform").list()[1..].map(group => {
     place = between(group, "translate(", ")").split(' ').list().filter_map(word => word.to_int())
     outline = outlines.find(between(group, `<path d="`, `"`)) else panic("that isn't a gear")
     DrawnGear {
@@ -255,6 +255,20 @@ pub fn pictured_gears(file: Str, time: Int) -> List<DrawnGear> {
       teeth: 8 + outline,
       degrees: number_between(group, "rotate(", ")") + animated_degrees(group, time),
     }
+  })
+}
+
+// The same for its belts.
+pub fn pictured_belts(file: Str, time: Int) -> List<DrawnBelt> {
+  file.split_text(`<g class="belt"`).list()[1..].map(group => {
+    belt = drawn_belt(name => between(group, " {name}=\"", `"`))
+    if not group.contains("<animate ") { return belt }
+    animation = between(between(group, "stroke-dasharray", "</path>"), "<animate ", "/>")
+    expect animation.contains(`attributeName="stroke-dashoffset" from="0"`)
+    expect animation.contains(`repeatCount="indefinite"`)
+    period = number_between(animation, `dur="`, `ms"`)
+    slid = number_between(animation, `to="`, `"`) * F64(time).floor_mod(period) / period
+    DrawnBelt { ..belt, shift: -slid }
   })
 }
 

@@ -1,18 +1,26 @@
 // The moving picture that's saved: an SVG file that turns by itself, with no script.
+import ../rules/belt { Belt }
 import ../rules/cords
 import ../rules/gear { Gear }
 import ../rules/invention { Invention }
 import ../rules/motion { cruise }
+import ../rules/pulley { Course, travel_per_tick }
 import ../rules/sheet { height, width }
 import ../rules/wheel { are_meshed }
-import ./shapes { ink, steel }
+import ./leather { Layer }
+import ./shapes { ink, pencil, steel }
 
 // How much of the desk shows round the paper.
 const margin = 200
 
+// The opacity of whatever nothing drives, as on the screen.
+const pale = 0.4
+
 // Only numbers and the page's own constants go into the file, so nothing needs escaping.
 pub fn svg(invention: Invention) -> Text {
-  gears = invention.machine.gears.map(gear => cog(gear, invention.driven_gear()))
+  (machine, driven) = (invention.machine, invention.driven_gear())
+  gears = machine.gears.map(gear => cog(gear, machine.has_belt_on(gear.wheel), driven))
+  belts = machine.belts.map(belt => strap(belt, machine.gears[machine.index_of(belt.from)], driven))
   (across, down) = (width + 2 * margin, height + 2 * margin)
   """
     <svg xmlns="http://www.w3.org/2000/svg" viewBox="{-margin} {-margin} {across} {down}"
@@ -21,8 +29,8 @@ pub fn svg(invention: Invention) -> Text {
     <rect x="{-margin}" y="{-margin}" width="{across}" height="{down}" fill="#4a3423"/>
     <path d="{stray_cord(invention)}" stroke="#1d1611" stroke-width="46"/>
     <rect width="{width}" height="{height}" rx="30" fill="#f8efd9"/>
-    <path d="{shapes.frame(invention.machine)}" stroke="#b2a288" stroke-width="64"/>
-    {gears.join("\n")}
+    <path d="{shapes.frame(machine)}" stroke="#b2a288" stroke-width="64"/>
+    {(gears + belts).join("\n")}
     </svg>
     """
 }
@@ -33,17 +41,48 @@ fn stray_cord(invention: Invention) -> Text {
   shapes.line([cord.plug(), cord.plug() + cord.outward * F64(width)])
 }
 
-fn cog(gear: Gear, driven: Gear?) -> Text {
+fn cog(gear: Gear, has_pulley: Bool, driven: Gear?) -> Text {
   wheel = gear.wheel
   animation = animation_of(gear, driven).map(spinning) else ""
+  paint = if animation.is_empty() {
+    "stroke=\"{pencil}\" fill-opacity=\"{pale}\""
+  } else {
+    "stroke=\"{ink}\""
+  }
+
+  var parts: List<(Text, Literal)> = [(shapes.body(wheel.teeth), shapes.metal(wheel))]
+  if has_pulley { parts.push((shapes.pulley_body(wheel.teeth), steel)) }
+  paths = parts.map(((outline, fill)) => {
+    """
+      <path d="{outline}" fill="{fill}"
+        transform="rotate({gear.degrees(0)})">{animation}</path>
+      """
+  })
+
   """
-    <g transform="translate({wheel.x} {wheel.y})" stroke="{ink}" stroke-width="11">
-    <path d="{shapes.body(wheel.teeth)}" fill="{shapes.metal(wheel)}"
-      transform="rotate({gear.degrees(0)})">{animation}</path>
+    <g transform="translate({wheel.x} {wheel.y})" {paint} stroke-width="11">
+    {paths.join("\n")}
     <circle r="{shapes.hub_radius(wheel.teeth)}" fill="{steel}"/><circle r="9" fill="{ink}"/>
     </g>
     """
 }
+
+// `gear` is the one at the belt's `from` end.
+fn strap(belt: Belt, gear: Gear, driven: Gear?) -> Text {
+  course = Course.of(belt)
+  outline = shapes.line(course.points())
+  animation = animation_of(gear, driven).map(turning => sliding(course, gear, turning))
+  """
+    <g class="belt" fill="none" opacity="{if animation is none { pale } else { 1.0 }}">
+    <path d="{outline}" {stroke(:edge)}/>
+    <path d="{outline}" {stroke(:strap)}/>
+    <path d="{outline}" {stroke(:stitches)} stroke-dashoffset="0"
+      stroke-dasharray="{leather.dashes(leather.stitch_spacing(course))}">{animation else ""}</path>
+    </g>
+    """
+}
+
+fn stroke(layer: Layer) -> Text { "stroke=\"{layer.color}\" stroke-width=\"{layer.width}\"" }
 
 // A gear turns clockwise by `degrees` in `milliseconds`, again and again.
 data Animation { degrees: Int, milliseconds: Int }
@@ -82,9 +121,36 @@ pub proof fn meshed_gears_are_animated_in_step(invention: Invention, i: Size, j:
   }
 }
 
+// So do belted gears, but they turn the same way unless their belt is crossed.
+pub proof fn belted_gears_are_animated_in_step(invention: Invention, belt: Belt, i: Size, j: Size) {
+  require i < invention.machine.gears.size, j < invention.machine.gears.size
+  require invention.machine.belts.has(belt)
+  require invention.machine.gears[i].wheel == belt.from, invention.machine.gears[j].wheel == belt.to
+
+  spec a = invention.machine.gears[i]
+  spec b = invention.machine.gears[j]
+  claim match (animation_of(a, invention.driven_gear()), animation_of(b, invention.driven_gear())) {
+    (none, none) => true
+    (some(first), some(second)) => first.degrees.abs() == 360
+      and second.degrees == (if belt.is_crossed { -first.degrees } else { first.degrees })
+      and first.milliseconds * b.wheel.teeth == second.milliseconds * a.wheel.teeth
+    else => false
+  }
+}
+
 fn spinning(animation: Animation) -> Text {
   """
     <animateTransform attributeName="transform" type="rotate" additive="sum" from="0"
       to="{animation.degrees}" dur="{animation.milliseconds}ms" repeatCount="indefinite"/>
+    """
+}
+
+// Takes a belt's stitches once round, again and again, at the speed of the pulley on `gear`.
+fn sliding(course: Course, gear: Gear, turning: Animation) -> Text {
+  turns = course.length() / (F64(gear.ticks_per_turn()) * travel_per_tick)
+  offset = if turning.degrees > 0 { -course.length() } else { course.length() }
+  """
+    <animate attributeName="stroke-dashoffset" from="0" to="{offset.to_fixed(2)}"
+      dur="{(turns * F64(turning.milliseconds)).to_fixed(2)}ms" repeatCount="indefinite"/>
     """
 }

@@ -1,5 +1,7 @@
 // Reads a saved picture as a browser would, and goes only by what's in the file.
-import ../helpers { between, contacts, pictured_gears, turned_in_step }
+import ../helpers {
+  between, contacts, expect_belts_in_step, pictured_belts, pictured_gears, turned_in_step,
+}
 import ../rules/doodles { lines }
 import ../rules/machine { Machine }
 import ../rules/packing { pack }
@@ -57,4 +59,43 @@ test "the picture's cord comes out from under the paper, straight out from the m
   } else {
     far_x == x and if y < 3600.0 { far_y < -200.0 } else { far_y > 7400.0 }
   }
+}
+
+test "the picture's belts travel with their pulleys, and whatever nothing drives is pale and still" {
+  var machine = Machine()
+  for place in [(2000, 2000), (7000, 3000), (3000, 6000), (9000, 5000)] {
+    machine = pack(machine, lines([place, (place.0 + 1100, place.1)])).machine
+  }
+
+  wheels = machine.gears.map(gear => gear.wheel)
+  expect wheels.size == 8
+  (from, to) = each((0, 3), (3, 0))
+  machine = machine
+    .plus_belt(Belt { from: wheels[from], to: wheels[to], is_crossed: each(false, true) })
+    .plus_belt(Belt { from: wheels[7], to: wheels[4] })
+  file = svg(Invention(machine, 7, driver: each(0, 1, 2)))
+  expect pictured_belts(file, 0).size == 2
+
+  // That's when the stitches have gone once round, and their animation starts again.
+  lap = between(between(file, "<animate ", "/>"), `dur="`, ".").to_int() else panic("it has no lap")
+  for time in [0, 130, lap - 100, 86_400_070] {
+    gears = pictured_gears(file, time)
+    turned = turned_in_step(gears, pictured_gears(file, time + 200))
+    expect turned[..4].all(teeth => teeth.abs().is_near(0.5, 0.0001))
+    expect turned[4..] == [0.0, 0.0, 0.0, 0.0]
+    expect_belts_in_step(
+      pictured_belts(file, time),
+      pictured_belts(file, time + 200),
+      gears,
+      turned,
+    )
+  }
+
+  // The gears come first, so the belts are in front.
+  groups = file.split_text("<g ").list()[1..]
+  expect groups.map(group => group.contains(`opacity="0.4"`))
+    == [false, false, false, false, true, true, true, true, false, true]
+  expect groups[..8].map(group => group.split_text("<path").list().size - 1)
+    == [2, 1, 1, 2, 2, 1, 1, 2]
+  expect groups[0].split_text("<animateTransform").list().size - 1 == 2
 }

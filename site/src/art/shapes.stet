@@ -12,6 +12,7 @@ const tooth_share = 0.44
 const root_depth = 46
 
 pub const ink: Literal = "#33261a"
+pub const pencil: Literal = "#6f6250"
 pub const steel: Literal = "#f4ecd8"
 const metals: List<Literal> = ["#dfae45", "#cf7d4e", "#7fae9f", "#e9c877", "#9fadb8"]
 
