@@ -170,8 +170,8 @@ pub fn watch(tab: BrowserTab) -> List<F64> {
   turned
 }
 
-// `course` is the line that's stroked, and `shift` is how far along it the stitches have slid, which
-// is known only up to their `spacing`.
+// `course` is the line that's stroked, and `shift` is how far along it the stitches have slid,
+// which is known only up to their `spacing`.
 pub data DrawnBelt { course: List<Point>, spacing: F64, shift: F64 }
 
 fn drawn_belt(attribute: fn(Str) -> Text) -> DrawnBelt {
@@ -205,7 +205,9 @@ fn carried_by(before: DrawnBelt, after: DrawnBelt, gears: [DrawnGear]) -> Map<(I
     wrap = before.course
       .map(point => point - axle)
       .filter(arm => arm.length().is_near(F64(11 * gear.teeth), 0.2))
-    if wrap.size > 2 { carried[gear.place] = if wrap[0].cross(wrap[1]) > 0.0 { teeth } else { -teeth } }
+    if wrap.size > 2 {
+      carried[gear.place] = if wrap[0].cross(wrap[1]) > 0.0 { teeth } else { -teeth }
+    }
   }
 
   carried

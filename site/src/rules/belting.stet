@@ -1,6 +1,6 @@
 // What a drag from one gear to another does to the belts.
 import ./belt { Belt }
-import ./machine { Machine, has_same_teeth, has_wheel, is_in_one_train, is_obeyed }
+import ./machine { Machine, has_wheel, have_same_teeth, is_in_one_train, is_obeyed }
 import ./wheel { Wheel, are_meshed }
 
 pub type Outcome = came_open | came_crossed | switched | missed | meshed | full | would_jam
@@ -22,7 +22,7 @@ fn fit(machine: Machine, from: Wheel, to: Wheel) -> Belted {
   spec open = Belt { from, to }
   spec would_jam = is_in_one_train(open, machine.gears) and not is_obeyed(open, machine.gears)
   claim never panics
-  claim has_same_teeth(result.machine, machine)
+  claim have_same_teeth(result.machine.gears, machine.gears)
   claim if from == to or not has_wheel(machine.gears, from) or not has_wheel(machine.gears, to) {
     result == Belted { machine, outcome: :missed }
   } else if are_meshed(from, to) {
@@ -55,7 +55,7 @@ fn fit(machine: Machine, from: Wheel, to: Wheel) -> Belted {
 fn switch(machine: Machine, belt: Belt) -> Belted {
   proved require machine.belts.has(belt)
   claim never panics
-  claim has_same_teeth(result.machine, machine)
+  claim have_same_teeth(result.machine.gears, machine.gears)
 
   // It's refused just when the belt is part of a loop.
   claim if is_in_one_train(belt, machine.without_belt(belt).gears) {

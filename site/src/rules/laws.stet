@@ -1,7 +1,7 @@
 // The brief's rules in its own terms. Each is proved of every Machine, and none of this is built.
 // The laws measure for themselves, in plain numbers, so that a slip in wheel.stet can't bend them.
 import ./belt { Belt }
-import ./linkage { Chain, are_linked, is_chain, leads }
+import ./linkage { Chain, are_joined, are_linked, is_chain, leads }
 import ./machine { Machine, closes_loop, is_part_of, is_unmoved }
 import ./motion { Motion, have_same_leads }
 import ./wheel { Wheel, are_meshed }
@@ -138,15 +138,24 @@ pub proof fn a_train_is_the_gears_that_meshes_and_belts_join(machine: Machine, i
   }
 }
 
+// So a loop's teeth are held against a new gear only if meshes alone lead round it.
+pub proof fn a_cluster_is_joined_by_meshes_alone(machine: Machine, i: Size, j: Size) {
+  require i < machine.gears.size, j < machine.gears.size
+  require machine.gears[i].cluster == machine.gears[j].cluster
+  claim are_linked(machine.gears, [], i, j)
+}
+
+spec fn is_reversal(machine: Machine, a: Wheel, b: Wheel) -> Bool {
+  are_meshed(a, b) or any belt in machine.belts { belt.joins(a, b) and belt.is_crossed }
+}
+
 // How many of a path's first `steps` steps are by a mesh or a crossed belt.
 spec fn reversals(machine: Machine, path: [Int], steps: Int) -> Int {
   require is_chain(machine.gears, machine.belts, path), 0 <= steps < path.size
 
   if steps == 0 { return 0 }
   (a, b) = (machine.gears[path[steps - 1]].wheel, machine.gears[path[steps]].wheel)
-  is_reversed = are_meshed(a, b)
-    or any belt in machine.belts { belt.joins(a, b) and belt.is_crossed }
-  reversals(machine, path, steps - 1) + if is_reversed { 1 } else { 0 }
+  reversals(machine, path, steps - 1) + if is_reversal(machine, a, b) { 1 } else { 0 }
 }
 
 // A chain that comes back to its first gear has passed an even number of meshes and crossed belts.
@@ -166,7 +175,24 @@ proof fn follow_chain(machine: Machine, path: [Int], step: Int) {
   claim (machine.gears[path[step]].spin == machine.gears[path[0]].spin)
     == (reversals(machine, path, step) % 2 == 0)
 
-  if step > 0 { follow_chain(machine, path, step - 1) }
+  if step > 0 {
+    follow_chain(machine, path, step - 1)
+    follow_step(machine, path[step - 1], path[step])
+  }
+}
+
+proof fn follow_step(machine: Machine, i: Int, j: Int) {
+  require 0 <= i < machine.gears.size, 0 <= j < machine.gears.size
+  require are_joined(machine.belts, machine.gears[i].wheel, machine.gears[j].wheel)
+
+  spec a = machine.gears[i]
+  spec b = machine.gears[j]
+  claim a.train == b.train
+  claim (a.spin != b.spin) == is_reversal(machine, a.wheel, b.wheel)
+
+  prove every belt in machine.belts {
+    if belt.joins(a.wheel, b.wheel) { a.train == b.train and (a.spin != b.spin) == belt.is_crossed }
+  }
 }
 
 // Every gear that's left is at the angle that it had, even if its train has been cut in two.
@@ -225,5 +251,25 @@ proof fn follow_old_chain(before: Machine, after: Machine, path: [Int], step: In
   require is_part_of(after, before), is_chain(after.gears, after.belts, path), 0 <= step < path.size
   claim were_one_train(before, after.gears[path[0]].wheel, after.gears[path[step]].wheel)
 
-  if step > 0 { follow_old_chain(before, after, path, step - 1) }
+  if step > 0 {
+    follow_old_chain(before, after, path, step - 1)
+    spec a = after.gears[path[step - 1]].wheel
+    spec b = after.gears[path[step]].wheel
+    prove are_joined(after.belts, a, b)
+    prove are_joined(before.belts, a, b)
+    joined_wheels_are_one_train(before, a, b)
+  }
+}
+
+proof fn joined_wheels_are_one_train(machine: Machine, a: Wheel, b: Wheel) {
+  require are_joined(machine.belts, a, b)
+  claim were_one_train(machine, a, b)
+
+  prove every i, first in machine.gears {
+    every j, second in machine.gears {
+      if first.wheel == a and second.wheel == b { first.train == second.train }
+    }
+  } by {
+    follow_step(machine, i, j)
+  }
 }

@@ -44,15 +44,16 @@ pub spec fn groups_are_linked(group: Group, gears: [Gear], belts: [Belt]) -> Boo
   }
 }
 
-// `after` has the wheels of `before`, and one more.
-pub spec fn has_grown(before: [Gear], after: [Gear]) -> Bool {
-  after.size == before.size + 1 and every i, gear in before { after[i].wheel == gear.wheel }
+// `after` begins with the wheels of `before`.
+pub spec fn keeps_wheels(before: [Gear], after: [Gear]) -> Bool {
+  after.size >= before.size and every i, gear in before { after[i].wheel == gear.wheel }
 }
 
 // Groups stay linked if the only ones that get the newest gear's number are those that it meshes
 // with.
 pub proof fn merged_groups_are_linked(group: Group, before: [Gear], after: [Gear], belts: [Belt]) {
-  require groups_are_linked(group, before, belts), has_grown(before, after)
+  require groups_are_linked(group, before, belts)
+  require keeps_wheels(before, after), after.size == before.size + 1
   require every i, gear in before {
     if group.number(after[i]) == group.number(after[before.size]) {
       any other in before {
@@ -116,6 +117,76 @@ pub proof fn merged_groups_are_linked(group: Group, before: [Gear], after: [Gear
   }
 }
 
+// Trains stay linked if the only two that come to share a number are those of a new belt's ends.
+pub proof fn belted_trains_are_linked(
+  before: [Gear],
+  after: [Gear],
+  belts: [Belt],
+  belt: Belt,
+  near: Gear,
+  far: Gear,
+) {
+  require groups_are_linked(:train, before, belts)
+  require keeps_wheels(before, after), after.size == before.size
+  require before.has(near), before.has(far), belt.joins(near.wheel, far.wheel)
+  require every i, a in before {
+    every j, b in before {
+      if after[i].train == after[j].train and a.train != b.train {
+        (a.train == near.train and b.train == far.train)
+          or (a.train == far.train and b.train == near.train)
+      }
+    }
+  }
+
+  claim groups_are_linked(:train, after, belts + [belt])
+
+  spec more = belts + [belt]
+  prove every i in 0..before.size {
+    every j in 0..before.size {
+      if before[i].train == before[j].train { are_linked(after, more, i, j) }
+    }
+  } by {
+    links_last(before, after, belts, i, j)
+    links_outlast_a_belt(after, belts, belt, i, j)
+  }
+
+  // A gear of one train reaches its own end of the belt, then the other end, and goes on from
+  // there.
+  prove every i in 0..before.size {
+    every j in 0..before.size {
+      every start in 0..before.size {
+        every end in 0..before.size {
+          if before[i].train == before[start].train
+              and belt.joins(before[start].wheel, before[end].wheel)
+              and before[end].train == before[j].train {
+            are_linked(after, more, i, j)
+          }
+        }
+      }
+    }
+  } by {
+    prove more[belts.size] == belt
+    a_step_links(after, more, start, end)
+    links_join(after, more, i, start, end)
+    links_join(after, more, i, end, j)
+  }
+}
+
+pub proof fn clusters_stay_linked(before: [Gear], after: [Gear]) {
+  require groups_are_linked(:cluster, before, [])
+  require keeps_wheels(before, after), after.size == before.size
+  require every i, gear in before { after[i].cluster == gear.cluster }
+  claim groups_are_linked(:cluster, after, [])
+
+  prove every i in 0..before.size {
+    every j in 0..before.size {
+      if before[i].cluster == before[j].cluster { are_linked(after, [], i, j) }
+    }
+  } by {
+    links_last(before, after, [], i, j)
+  }
+}
+
 proof fn linked_to_itself(gears: [Gear], belts: [Belt], i: Int) {
   require 0 <= i < gears.size
   claim are_linked(gears, belts, i, i)
@@ -148,6 +219,16 @@ proof fn links_join(gears: [Gear], belts: [Belt], from: Int, via: Int, to: Int) 
 }
 
 proof fn links_last(before: [Gear], after: [Gear], belts: [Belt], from: Int, to: Int) {
-  require has_grown(before, after), are_linked(before, belts, from, to)
+  require keeps_wheels(before, after), are_linked(before, belts, from, to)
   claim are_linked(after, belts, from, to)
+}
+
+proof fn links_outlast_a_belt(gears: [Gear], belts: [Belt], belt: Belt, from: Int, to: Int) {
+  require are_linked(gears, belts, from, to)
+  claim are_linked(gears, belts + [belt], from, to)
+
+  prove every i in 0..belts.size { (belts + [belt])[i] == belts[i] }
+  prove every chain: Chain {
+    if leads(gears, belts, chain, from, to) { leads(gears, belts + [belt], chain, from, to) }
+  }
 }

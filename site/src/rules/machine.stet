@@ -2,7 +2,10 @@
 // code only proposes them, and `plus` and `plus_belt` decide.
 import ./belt { Belt, most_belts }
 import ./gear { Gear, Spin, mistiming, play, teeth_fit, ticks_per_tooth }
-import ./linkage { Group, groups_are_linked, merged_groups_are_linked }
+import ./linkage {
+  Group, belted_trains_are_linked, clusters_stay_linked, groups_are_linked, keeps_wheels,
+  merged_groups_are_linked,
+}
 import ./sheet { Point }
 import ./wheel { Wheel, are_apart, are_meshed }
 
@@ -199,10 +202,17 @@ pub fn Machine.plus(self, gear: Gear) -> Machine {
 
     // These can only fail at a second contact with one train, which closes a loop.
     if gears[i].spin == added.spin { fail Refusal.odd_loop }
+    prove if not teeth_fit(gears[i], added) {
+      first_contact(@gears, i, :cluster, @gears[i].cluster, added.wheel) is some(earlier)
+        and closes_loop(gear.wheel, @gears[earlier], @gears[i])
+        and would_clash(gear, @gears[earlier], @gears[i])
+    }
+
     if not teeth_fit(gears[i], added) { fail Refusal.clashing_teeth }
   }
 
   gears.push(added)
+  proof belts_stay_on(self, gears)
   proof merged_groups_are_linked(:train, @gears, gears, @belts)
   proof merged_groups_are_linked(:cluster, @gears, gears, [])
   Machine { gears, belts: copy @belts }
@@ -258,6 +268,22 @@ fn coupled(gear: Gear, contact: Gear, spin: Spin, train: Size) -> Gear {
   Gear { ..gear, spin: if contact.spin == spin { gear.spin } else { gear.spin.opposite() }, train }
 }
 
+// Belts are no worse off if each train is kept together, and is reversed whole or not at all.
+proof fn belts_stay_on(machine: Machine, after: [Gear]) {
+  require keeps_wheels(machine.gears, after)
+  require every i in machine.gears.size..after.size { not has_wheel(machine.gears, after[i].wheel) }
+  require every i, a in machine.gears {
+    every j, b in machine.gears {
+      if a.train == b.train {
+        after[i].train == after[j].train and (after[i].spin == after[j].spin) == (a.spin == b.spin)
+      }
+    }
+  }
+
+  claim are_well_placed(machine.belts, after)
+  claim every belt in machine.belts { is_obeyed(belt, after) and is_in_one_train(belt, after) }
+}
+
 // Like `plus`, but it times the new gear to the oldest one that it meshes with.
 pub fn Machine.plus_wheel(self, wheel: Wheel) -> Machine {
   claim never panics
@@ -272,11 +298,10 @@ pub fn Machine.plus_wheel(self, wheel: Wheel) -> Machine {
 // belt joins two trains, the one at its `to` end is reversed if need be.
 pub fn Machine.plus_belt(self, belt: Belt) -> Machine {
   claim never panics
-  claim if succeeds {
-    result.belts == @belts + [belt] and has_same_teeth(result, self)
-  }
-
+  claim if succeeds { result.belts == @belts + [belt] }
+  claim if succeeds { have_same_teeth(result.gears, @gears) }
   claim if fails refusal { is_fair_to_belt(refusal, self, belt) }
+  claim if is_fair_to_belt(:jam, self, belt) { fails }
 
   // No gear is reversed if the belt fits as it is.
   claim if succeeds and is_obeyed(belt, @gears) {
@@ -297,14 +322,23 @@ pub fn Machine.plus_belt(self, belt: Belt) -> Machine {
     if gear.train == near.train { Gear { ..gear, train } } else { coupled(gear, far, spin, train) }
   })
 
+  prove have_same_teeth(gears, @gears)
+
+  // No two gears have the same wheel.
+  prove every gear in @gears {
+    (gear.wheel != belt.from or gear == near) and (gear.wheel != belt.to or gear == far)
+  }
+
+  prove is_obeyed(belt, gears) and is_in_one_train(belt, gears)
+  proof belts_stay_on(self, gears)
+  proof belted_trains_are_linked(@gears, gears, @belts, belt, near, far)
+  proof clusters_stay_linked(@gears, gears)
   Machine { gears, belts: copy @belts + [belt] }
 }
 
-// Whether two machines have the same gears, timed alike, whichever way they turn.
-pub spec fn has_same_teeth(a: Machine, b: Machine) -> Bool {
-  a.gears.size == b.gears.size and every i, gear in b.gears {
-    a.gears[i].wheel == gear.wheel and a.gears[i].phase == gear.phase
-  }
+// Whether these are the same gears, timed alike, whichever way they turn.
+pub spec fn have_same_teeth(a: [Gear], b: [Gear]) -> Bool {
+  a.size == b.size and every i, gear in b { a[i].wheel == gear.wheel and a[i].phase == gear.phase }
 }
 
 // Whether the reason for refusing a belt is true.
@@ -365,15 +399,13 @@ pub fn Machine.without(self, index: Size) -> Machine {
   }
 
   var gears = copy @gears
-  _ = gears.remove(index)
-  Machine.belted(gears, @belts.filter(belt => not belt.is_on(@gears[index].wheel)))
+  gone = gears.remove(index).wheel
+  Machine.belted(gears, @belts.filter(belt => not belt.is_on(gone)))
     else panic("taking a gear out can't make the others overlap or jam")
 }
 
 // Where the gear at one end of a belt is among the gears.
 pub fn Machine.index_of(self, end: Wheel) -> Size {
-  proved require has_wheel(@gears, end)
-  claim never panics
   claim @gears.get(result)?.wheel == end
 
   @gears.find_where(gear => gear.wheel == end) else panic("a belt is on gears of its machine")

@@ -140,6 +140,7 @@ pub fn Motion.carried(self, before: Machine, after: Machine, driven: Wheel? = no
       and after.gears.first_where(gear => gear.wheel == driven) is some(steady)
       and before.gears.first_where(gear => gear.wheel == driven) is some(former) {
     trains[steady.train] = @train_for(steady, former)
+    prove goes_on(steady, Motion { trains, leads }, before, self)
   }
 
   for count, gear in after.gears {
@@ -150,9 +151,18 @@ pub fn Motion.carried(self, before: Machine, after: Machine, driven: Wheel? = no
     }
 
     invariant every number, _ in trains {
-      any i in 0..count {
+      any i in 0..after.gears.size {
         after.gears[i].train == number
           and goes_on(after.gears[i], Motion { trains, leads }, before, self)
+      }
+    }
+
+    invariant every i in count..after.gears.size { not leads.has(after.gears[i].wheel) }
+    invariant every other in after.gears {
+      if before.belts != after.belts
+          and other.wheel == driven
+          and has_wheel(before.gears, other.wheel) {
+        trains.has(other.train) and goes_on(other, Motion { trains, leads }, before, self)
       }
     }
 
@@ -171,15 +181,19 @@ pub fn Motion.carried(self, before: Machine, after: Machine, driven: Wheel? = no
       if other.wheel == gear.wheel { other == former }
     }
 
-    prove every i in 0..count { after.gears[i].wheel != gear.wheel }
+    prove every i in 0..after.gears.size { i == count or after.gears[i].wheel != gear.wheel }
     spec so_far = Motion { trains, leads }
     own = @train_for(gear, former)
     if not trains.has(gear.train) { trains[gear.train] = own }
     ahead = own.travel - trains[gear.train].travel
     leads[gear.wheel] = (ahead + ticks_per_tooth / 2).floor_div(ticks_per_tooth)
     prove (Motion { trains, leads }.turned(gear) - @turned(former)).abs() <= 500
-    prove every i in 0..count {
-      if so_far.trains.has(after.gears[i].train) {
+    prove if so_far.trains.has(gear.train) and goes_on(gear, so_far, before, self) {
+      goes_on(gear, Motion { trains, leads }, before, self)
+    }
+
+    prove every i in 0..after.gears.size {
+      if i != count and so_far.trains.has(after.gears[i].train) {
         Motion { trains, leads }.turned(after.gears[i]) == so_far.turned(after.gears[i])
       }
     }

@@ -20,7 +20,8 @@ pub fn distance(from: Point, to: Point) -> F64 { (to - from).length() }
 
 pub fn bearing(from: Point, to: Point) -> F64 { (to.y - from.y).atan2(to.x - from.x) }
 
-// How far a point is from the nearest part of a straight line between two others, which must differ.
+// How far a point is from the nearest part of a straight line between two others, which must
+// differ.
 pub fn distance_to_line(place: Point, from: Point, to: Point) -> F64 {
   along = (place - from).dot(to - from) / (to - from).length_squared()
   distance(place, from.mix(to, along.clamp(0.0, 1.0)))

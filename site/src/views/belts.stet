@@ -21,7 +21,11 @@ pub view Belts() {
 view Running(belt: Belt, gear: Gear) {
   live course = Course.of(belt)
 
-  <g class="belt" class.doomed={tools.doomed_belts.has(belt)} class.idle={gear.train != workshop.driven_train}>
+  <g
+    class="belt"
+    class.doomed={tools.doomed_belts.has(belt)}
+    class.idle={gear.train != workshop.driven_train}
+  >
     <Strap course={@course} ticks={drive.position.ticks(gear)}/>
   </g>
 }
