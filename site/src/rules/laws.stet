@@ -189,10 +189,6 @@ proof fn follow_step(machine: Machine, i: Int, j: Int) {
   spec b = machine.gears[j]
   claim a.train == b.train
   claim (a.spin != b.spin) == is_reversal(machine, a.wheel, b.wheel)
-
-  prove every belt in machine.belts {
-    if belt.joins(a.wheel, b.wheel) { a.train == b.train and (a.spin != b.spin) == belt.is_crossed }
-  }
 }
 
 // Every gear that's left is at the angle that it had, even if its train has been cut in two.
@@ -256,7 +252,6 @@ proof fn follow_old_chain(before: Machine, after: Machine, path: [Int], step: In
     spec a = after.gears[path[step - 1]].wheel
     spec b = after.gears[path[step]].wheel
     prove are_joined(after.belts, a, b)
-    prove are_joined(before.belts, a, b)
     joined_wheels_are_one_train(before, a, b)
   }
 }
@@ -264,12 +259,4 @@ proof fn follow_old_chain(before: Machine, after: Machine, path: [Int], step: In
 proof fn joined_wheels_are_one_train(machine: Machine, a: Wheel, b: Wheel) {
   require are_joined(machine.belts, a, b)
   claim were_one_train(machine, a, b)
-
-  prove every i, first in machine.gears {
-    every j, second in machine.gears {
-      if first.wheel == a and second.wheel == b { first.train == second.train }
-    }
-  } by {
-    follow_step(machine, i, j)
-  }
 }

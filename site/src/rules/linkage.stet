@@ -165,9 +165,10 @@ pub proof fn belted_trains_are_linked(
       }
     }
   } by {
-    prove more[belts.size] == belt
     a_step_links(after, more, start, end)
     links_join(after, more, i, start, end)
+
+    // And on from the far end.
     links_join(after, more, i, end, j)
   }
 }
@@ -226,9 +227,4 @@ proof fn links_last(before: [Gear], after: [Gear], belts: [Belt], from: Int, to:
 proof fn links_outlast_a_belt(gears: [Gear], belts: [Belt], belt: Belt, from: Int, to: Int) {
   require are_linked(gears, belts, from, to)
   claim are_linked(gears, belts + [belt], from, to)
-
-  prove every i in 0..belts.size { (belts + [belt])[i] == belts[i] }
-  prove every chain: Chain {
-    if leads(gears, belts, chain, from, to) { leads(gears, belts + [belt], chain, from, to) }
-  }
 }

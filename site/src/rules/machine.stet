@@ -400,8 +400,13 @@ pub fn Machine.without(self, index: Size) -> Machine {
 
   var gears = copy @gears
   gone = gears.remove(index).wheel
-  Machine.belted(gears, @belts.filter(belt => not belt.is_on(gone)))
-    else panic("taking a gear out can't make the others overlap or jam")
+  belts = @belts.filter(belt => not belt.is_on(gone))
+
+  // What's left fits as it is.
+  prove all_compatible(gears)
+  prove are_well_placed(belts, gears)
+  prove every belt in belts { is_obeyed(belt, gears) }
+  Machine.belted(gears, belts) else panic("taking a gear out can't make the others overlap or jam")
 }
 
 // Where the gear at one end of a belt is among the gears.
