@@ -45,6 +45,7 @@ h1 em { color: var(--brass) }
 
 @media (max-width: 22rem) {
   .actions { gap: 0.1rem }
+  .actions.visiting { flex-wrap: wrap; justify-content: center }
 }
 
 /* A phone held sideways has no height to spare, so the tools and the message go beside the desk. */

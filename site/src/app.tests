@@ -172,7 +172,7 @@ test "a friend can only turn and hunt, isn't shown the cord, and saves nothing" 
   drag(friend, [(9000, 6000)])
   friend.click("Wire")
   all_tools: List<Text> = ["Draw", "Belt", "Erase", "Wire", "Turn", "Hunt"]
-  own_buttons = ["New", "Undo", "Redo", "Share"]
+  own_buttons = ["Undo", "Redo", "Share"]
   expect friend.texts(css(".tools button")) == all_tools and friend.count(css(".confession")) == 1
   expect own_buttons.all(label => friend.is_visible(label))
   saved = friend.stored_keys(:local).map(key => friend.stored(:local, key))

@@ -3,7 +3,7 @@ import test_tabs { BrowserTab, css, open_blank_tab, wait }
 import ./art/shapes
 import ./rules/sheet { Point }
 
-fn open_on_device(address: Str, browser: Str, has_touch: Bool) -> BrowserTab {
+pub fn open_on_device(address: Str, browser: Str, has_touch: Bool) -> BrowserTab {
   tab = open_blank_tab(browser: browser)
   if has_touch { tab.add_touch_screen() }
   tab.visit(address)
@@ -16,6 +16,16 @@ pub fn blank_sheet(browser: Str = "tab", has_touch: Bool = false) -> BrowserTab 
   tab.click("Blank sheet")
   tab
 }
+
+pub fn choose_new(tab: BrowserTab, label: Str) {
+  tab.click("New")
+  tab.click(label)
+}
+
+pub fn is_asking(tab: BrowserTab) -> Bool { tab.is_visible("Replace your drawing?") }
+
+// A link of six gears, from before links began with a count. Its cord is on the fourth.
+pub const old_link = "/#AX/1AAMH0Au4AAAaAAuaC7gB9BIBDyILuAH0FwAS1gu4AAAUARbMC7gB9BoAGmoLuAAAEAE="
 
 pub fn point_at(tab: BrowserTab, place: (Int, Int)) {
   tab.point_at(css("#sheet"), F64(place.0), F64(place.1))

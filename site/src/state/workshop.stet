@@ -34,6 +34,9 @@ pub live idle_count = @machine.gears.count(gear => gear.train != @driven_train)
 // A friend's machine can be played with, but it never replaces the one that's saved.
 pub var is_visiting = false
 
+// The fragment of the address that goes with what's on the desk.
+var followed: Text? = none
+
 live saved = storage.slot<Text>(
   "invention",
   "",
@@ -50,7 +53,7 @@ fn read_saved(stored: Str) -> Text? {
 task follow_address {
   restart on router.fragment()
 
-  open()
+  if router.fragment() != @followed { open() }
 }
 
 // Shows the machine that's in the address, or else the one that's saved.
@@ -64,10 +67,15 @@ fn open() {
     toasts.show("Your saved sheet can't be read, so here's a sample.", kind: :warning)
   }
 
+  @followed = router.fragment()
   @is_visiting = shared is not none
   tools.choose(if @is_visiting { :hand } else { :pen })
   @history.clear()
-  show(shared else patent.parse(@saved.value) else Invention(Sample.snail.machine(), new_seed()))
+  show(shared else saved_sheet())
+}
+
+fn saved_sheet() -> Invention {
+  patent.parse(@saved.value) else Invention(Sample.snail.machine(), new_seed())
 }
 
 pub fn go_home() { router.push("/") }
@@ -135,10 +143,27 @@ pub fn erase(doomed: Set<Size>, doomed_belts: [Belt]) {
 pub fn has_own_drawing() -> Bool {
   // A tab that was asleep may have missed a drawing that another one saved.
   @saved.read_again()
-  not samples.is_sample(@machine)
+  not samples.is_sample(if @is_visiting { saved_sheet().machine } else { @machine })
 }
 
 pub fn start_over(sample: Sample) {
   tools.choose(:pen)
-  change(Invention(sample.machine(), new_seed()))
+  next = Invention(sample.machine(), new_seed())
+  if @is_visiting { end_visit(next) } else { change(next) }
+}
+
+// `next` takes the saved sheet's place, so that's where Undo leads.
+fn end_visit(next: Invention) {
+  if @saved.is_unreadable {
+    toasts.show("Your saved sheet can't be read, so Undo gives a sample.", kind: :warning)
+  }
+
+  @history.clear()
+  @history.record(saved_sheet())
+  @is_visiting = false
+  keep(next)
+
+  // Opening the new address would lose that step.
+  @followed = ""
+  go_home()
 }

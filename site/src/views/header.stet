@@ -16,8 +16,9 @@ pub view Header() {
 
   <header>
     <h1>"The " <em>"Suspicious"</em> " Gear Pen"</h1>
-    <div class="actions">
-      if not workshop.is_visiting { <SheetButtons/> }
+    <div class="actions" class.visiting={workshop.is_visiting}>
+      <NewMenu/>
+      if not workshop.is_visiting { <HistoryButtons/> }
       <IconButton
         label={if drive.is_paused { "Run" } else { "Pause" }}
         icon={if drive.is_paused { icons.play } else { icons.pause }}
@@ -37,15 +38,19 @@ pub view Header() {
   </header>
 }
 
-view SheetButtons() {
-  // This belongs to the view, so the question goes if a friend's link takes the sheet's place.
+view NewMenu() {
+  // The question counts as declined if the person goes to another address meanwhile.
   action ask_to_start_over(sample: Sample) {
     skip if running
 
     if workshop.has_own_drawing() {
       is_agreed = await dialog.confirm(
         "Replace your drawing?",
-        detail: "Only one sheet is kept. Share makes a link that would keep this one.",
+        detail: if workshop.is_visiting {
+          "Only one sheet is kept, and yours has a drawing on it. “Draw your own” shows it."
+        } else {
+          "Only one sheet is kept. Share makes a link that would keep this one."
+        },
         accept: "Replace",
         decline: "Keep it",
         is_destructive: true,
@@ -62,6 +67,9 @@ view SheetButtons() {
       <menus.MenuItem on.click={ask_to_start_over(sample)}>{sample.label}</menus.MenuItem>
     }
   </menus.Menu>
+}
+
+view HistoryButtons() {
   <IconButton
     label="Undo"
     icon={icons.undo_2}

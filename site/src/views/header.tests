@@ -1,16 +1,9 @@
 // When New asks before it replaces the sheet, and what each answer does.
 import test_tabs { BrowserTab, css, open_tab, role }
-import ../helpers { blank_sheet, drag, gear_count, place_of }
+import ../helpers { blank_sheet, choose_new, drag, gear_count, is_asking, place_of }
 import ../rules/samples { Sample }
 
 with test_tabs
-
-fn choose_new(tab: BrowserTab, label: Str) {
-  tab.click("New")
-  tab.click(label)
-}
-
-fn is_asking(tab: BrowserTab) -> Bool { tab.is_visible("Replace your drawing?") }
 
 test "New asks before it replaces a drawing, which Escape keeps and Undo brings back" {
   set_time_limit(120s)

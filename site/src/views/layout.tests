@@ -1,6 +1,8 @@
 // Where the parts of the page are, in windows of many sizes.
-import test_tabs { BoundingBox, BrowserTab, css, open_tab }
-import ../helpers { blank_sheet, drag, draw_idle_loop, drawn_gears, send_to_friend, unplug }
+import test_tabs { BoundingBox, BrowserTab, css, open_tab, role }
+import ../helpers {
+  blank_sheet, drag, draw_idle_loop, drawn_gears, old_link, open_on_device, send_to_friend, unplug,
+}
 
 with test_tabs
 
@@ -88,7 +90,7 @@ test "in any window, every part shows whole and none covers another, for the mak
     tab.resize(width, height)
     parts =
       tab.bounding_boxes(css("h1, header button, #sheet, .caption, footer button, .message p"))
-    expect parts.size == (if is_friend { 9 } else { 16 }) + (if is_solved { 1 } else { 0 })
+    expect parts.size == (if is_friend { 10 } else { 16 }) + (if is_solved { 1 } else { 0 })
     for i, part in parts {
       expect is_inside(part, window(width, height))
       expect not parts[..i].any(other => other.overlaps(shrunk(part)))
@@ -126,5 +128,29 @@ test "the six tools and their names fit the smallest windows that five did" {
     tools = tab.bounding_boxes(css(".tools button"))
     expect tools.size == 6 and not tab.overflows_horizontally(css(".tools button"))
     expect tools.all(tool => is_inside(tool, window(width, height)) and tool.height >= 32.0)
+  }
+}
+
+// Before it had New, a friend's bar was 225 pixels wide on a touch screen.
+test "a friend's top bar and New's choices show whole, even in the smallest windows" {
+  set_time_limit(120s)
+  tab = open_on_device(old_link, "friend", has_touch: each(false, true))
+  tab.set_frame_rate(4)
+  for (width, height) in [
+    (640, 320), (320, 568), (353, 568), (280, 568), (226, 568), (568, 300), (480, 320),
+  ] {
+    tab.resize(width, height)
+    bar = tab.bounding_boxes(css("h1, header button"))
+    expect bar.size == 5
+    for i, part in bar {
+      expect not bar[..i].any(other => other.overlaps(shrunk(part)))
+    }
+
+    tab.click("New")
+    choices = tab.bounding_boxes(role(:menuitem))
+    expect choices.size == 4 and not tab.overflows_horizontally(css("html"))
+    rest = tab.bounding_boxes(css(".desk, footer button, .message p"))
+    expect (bar + choices + rest).all(part => is_inside(part, window(width, height)))
+    tab.press("escape")
   }
 }
