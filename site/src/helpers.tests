@@ -89,6 +89,13 @@ pub fn unplug(tab: BrowserTab, appliance: Str) {
   for _ in 0..2 { drag(tab, [place_of(tab, ".{appliance} .outlet")]) }
 }
 
+// How the four cords lie, while Hunt is chosen.
+pub fn routes(tab: BrowserTab) -> List<Text?> {
+  ["motor", "lamp", "kettle", "radio"].map(
+    name => tab.attribute(css(".x-ray .{name} > .cord"), "d")
+  )
+}
+
 // Closes the maker's tab, and opens its link in another browser.
 pub fn send_to_friend(tab: BrowserTab, has_touch: Bool = false) -> BrowserTab {
   tab.click("Share")

@@ -1,6 +1,8 @@
 // Hunting for the plug and hiding the cord again leave the machine as it was wired.
 import test_tabs { BrowserTab, css, wait }
-import ../helpers { blank_sheet, drag, drawn_gears, place_of, send_to_friend, unplug, watch }
+import ../helpers {
+  blank_sheet, drag, drawn_gears, place_of, routes, send_to_friend, unplug, watch,
+}
 
 with test_tabs
 
@@ -14,12 +16,6 @@ fn two_lines(player: Player) -> BrowserTab {
   tab.click("Wire")
   drag(tab, [(2000, 5000)])
   if player == :maker { tab } else { send_to_friend(tab) }
-}
-
-fn routes(tab: BrowserTab) -> List<Text?> {
-  ["motor", "lamp", "kettle", "radio"].map(
-    name => tab.attribute(css(".x-ray .{name} > .cord"), "d")
-  )
 }
 
 test "Hide it again lays new cords and puts the plugs back, and the same gears turn the same way" {

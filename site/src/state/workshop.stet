@@ -17,6 +17,9 @@ import ./drive
 import ./hunt
 import ./tools
 
+// What New can start from.
+pub type Start = sample(Sample) | copy_of(Invention)
+
 pub var invention = Invention(Machine(), new_seed())
 
 // What the latest stroke ran into.
@@ -31,8 +34,9 @@ pub live machine = @invention.machine
 pub live driven_train = @invention.driven_gear()?.train
 pub live idle_count = @machine.gears.count(gear => gear.train != @driven_train)
 
-// A friend's machine can be played with, but it never replaces the one that's saved.
-pub var is_visiting = false
+// A friend's machine, as its link has it. Playing with it never replaces the one that's saved.
+pub var visited: Invention? = none
+pub live is_visiting = @visited is not none
 
 // The fragment of the address that goes with what's on the desk.
 var followed: Text? = none
@@ -68,7 +72,7 @@ fn open() {
   }
 
   @followed = router.fragment()
-  @is_visiting = shared is not none
+  @visited = shared
   tools.choose(if @is_visiting { :hand } else { :pen })
   @history.clear()
   show(shared else saved_sheet())
@@ -146,9 +150,13 @@ pub fn has_own_drawing() -> Bool {
   not samples.is_sample(if @is_visiting { saved_sheet().machine } else { @machine })
 }
 
-pub fn start_over(sample: Sample) {
+pub fn start_over(start: Start) {
   tools.choose(:pen)
-  next = Invention(sample.machine(), new_seed())
+  next = match start {
+    :sample(sample) => Invention(sample.machine(), new_seed())
+    :copy_of(original) => original.hidden_again(new_seed())
+  }
+
   if @is_visiting { end_visit(next) } else { change(next) }
 }
 
@@ -160,7 +168,7 @@ fn end_visit(next: Invention) {
 
   @history.clear()
   @history.record(saved_sheet())
-  @is_visiting = false
+  @visited = none
   keep(next)
 
   // Opening the new address would lose that step.

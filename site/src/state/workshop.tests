@@ -1,10 +1,15 @@
 // New on a link's page, which ends the visit.
-import test_tabs { BrowserTab, css, open_tab, role }
-import ../helpers { blank_sheet, choose_new, drag, gear_count, is_asking, old_link, unplug }
+import test_tabs { BrowserTab, css, open_tab, role, wait }
+import ../helpers {
+  belted_lines, blank_sheet, choose_new, crossings, directions, drag, drawn_gears, gear_count,
+  is_asking, message, old_link, place_of, routes, two_lines_to_belt, unplug,
+}
 
 with test_tabs
 
 const six_tools = "Draw Belt Erase Wire Turn Hunt"
+
+const a_copy = "A copy of this machine"
 
 const usual_choices: List<Text> = [
   "Blank sheet",
@@ -56,7 +61,8 @@ test "opening New and closing it changes nothing of a visit" {
   tab.click("Hunt")
   unplug(tab, "lamp")
   before = all_of_the_visit(tab)
-  expect choices(tab) == usual_choices
+  offered = choices(tab)
+  expect offered[0] == a_copy and offered[1..] == usual_choices
   expect all_of_the_visit(tab) == before and tab.count(css(".pulled")) == 1
   expect tool_names(tab) == "Turn Hunt" and tab.address() == old_link
 }
@@ -152,4 +158,131 @@ test "a saved sheet that can't be read is told of when a visit ends, and is kept
   expect gear_count(tab) == 0 and tab.stored(:local, "invention.unread") == unread
   tab.click("Undo")
   expect gear_count(tab) == 48
+}
+
+fn link_of(tab: BrowserTab) -> Text {
+  tab.click("Share")
+  code = tab.value("Link").cut('#').1 else panic("the link has no machine")
+  tab.click("Close")
+  "/#{code}"
+}
+
+// Closes the maker's tab, and opens its link in another browser, whose sheet is blank.
+fn visit_from_blank(maker: BrowserTab) -> BrowserTab {
+  link = link_of(maker)
+  maker.close()
+  tab = blank_sheet(browser: "friend")
+  tab.visit(link)
+  tab.set_frame_rate(10)
+  tab
+}
+
+fn visit_crossed_belt() -> BrowserTab {
+  maker = belted_lines()
+  drag(maker, [(1500, 1500), (4072, 5000)])
+  visit_from_blank(maker)
+}
+
+fn wheels(tab: BrowserTab) -> List<((Int, Int), Int)> {
+  drawn_gears(tab).map(gear => (gear.place, gear.teeth))
+}
+
+const upper_ten = "+-+-+-+-+-"
+
+test "a copy has the link's gears, belt and cord, and outlasts a reload" {
+  set_time_limit(240s)
+  tab = visit_crossed_belt()
+  original = wheels(tab)
+  choose_new(tab, a_copy)
+  expect_visit_is_over(tab)
+  for _ in 0..2 {
+    wait(1s)
+    expect original.size == 14 and wheels(tab) == original and crossings(tab) == [true]
+    expect tab.count(css(".idle")) == 0 and directions(tab) == upper_ten + "-+-+"
+    tab.click("Wire")
+    expect place_of(tab, ".motor .appliance") == (1500, 1500)
+    tab.reload()
+    expect_visit_is_over(tab)
+  }
+}
+
+test "a copy can be changed and shared, and its link still opens the original" {
+  set_time_limit(240s)
+  tab = visit_crossed_belt()
+  link = tab.address()
+  tab.click("Hunt")
+  cords = routes(tab)
+  choose_new(tab, a_copy)
+  tab.click("Belt")
+  drag(tab, [(1500, 1500), (4072, 5000)])
+  wait(1s)
+  expect directions(tab) == upper_ten + "+-+-"
+  answer = link_of(tab)
+
+  if each(true, false) { tab.visit(link) } else { tab.back() }
+  tab.click("Hunt")
+  expect crossings(tab) == [true] and tool_names(tab) == "Turn Hunt" and routes(tab) == cords
+  tab.click("Draw your own")
+  expect crossings(tab) == [false] and tool_names(tab) == six_tools
+  tab.visit(answer)
+  expect crossings(tab) == [false] and tool_names(tab) == "Turn Hunt"
+}
+
+test "taking a copy is one step of Undo, which leads to the blank sheet" {
+  set_time_limit(240s)
+  tab = visit_crossed_belt()
+  choose_new(tab, a_copy)
+  tab.click("Undo")
+  expect gear_count(tab) == 0 and tool_names(tab) == six_tools and tab.is_disabled("Undo")
+  tab.click("Redo")
+  expect gear_count(tab) == 14 and crossings(tab) == [true]
+}
+
+test "a copy of a machine that has stopped runs again, with four new cords plugged in" {
+  set_time_limit(240s)
+  tab = visit_crossed_belt()
+  tab.click("Hunt")
+  cords = routes(tab)
+  for appliance in ["lamp", "motor"] { unplug(tab, appliance) }
+  wait(4s)
+  expect directions(tab) == "0".repeat(14)
+  choose_new(tab, a_copy)
+  expect message(tab)
+    == ["Draw any line, and it fills with gears. Touch an old line to mesh with it."]
+  wait(1s)
+  expect directions(tab) == upper_ten + "-+-+"
+  tab.click("Hunt")
+  expect tab.count(css(".wiring")) == 4 and tab.count(css(".pulled")) == 0
+  for i, route in routes(tab) { expect route is not none and route != cords[i] }
+}
+
+test "a copy's still parts stay still" {
+  set_time_limit(240s)
+  tab = visit_from_blank(two_lines_to_belt())
+  choose_new(tab, a_copy)
+  expect tab.count(css(".gear.idle")) == 4 and tab.count(css(".gear.idle:nth-child(n+11)")) == 4
+  expect message(tab)
+    == ["4 gears are standing still. Draw a line or a belt from there to a moving gear."]
+  wait(1s)
+  expect directions(tab) == upper_ten + "0000"
+}
+
+test "an old link can be copied over a drawing after a yes, and other tabs get the copy" {
+  set_time_limit(120s)
+  tab = visit_with_a_drawing()
+  other = open_tab("/")
+  original = wheels(tab)
+  choose_new(tab, a_copy)
+  expect gear_count(other) == 2
+  tab.click("Replace")
+  expect_visit_is_over(tab)
+  expect original.size == 6 and wheels(tab) == original and wheels(other) == original
+  tab.click("Wire")
+  expect place_of(tab, ".motor .appliance") == original[3].0
+
+  // The copy is now the friend's own drawing.
+  choose_new(tab, "Blank sheet")
+  tab.click("Keep it")
+  tab.click("Undo")
+  expect gear_count(tab) == 2 and gear_count(other) == 2
 }

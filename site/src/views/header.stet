@@ -8,7 +8,7 @@ import ../art/picture
 import ../rules/patent
 import ../rules/samples { Sample }
 import ../state/drive
-import ../state/workshop
+import ../state/workshop { Start }
 
 pub view Header() {
   var is_sharing = false
@@ -40,7 +40,7 @@ pub view Header() {
 
 view NewMenu() {
   // The question counts as declined if the person goes to another address meanwhile.
-  action ask_to_start_over(sample: Sample) {
+  action ask_to_start_over(start: Start) {
     skip if running
 
     if workshop.has_own_drawing() {
@@ -58,13 +58,18 @@ view NewMenu() {
       if not is_agreed { return }
     }
 
-    workshop.start_over(sample)
+    workshop.start_over(start)
   }
 
   <menus.Menu>
     view label() { "New" }
+    if workshop.visited is some(original) {
+      <menus.MenuItem on.click={ask_to_start_over(:copy_of(original))}>
+        "A copy of this machine"
+      </menus.MenuItem>
+    }
     for sample in Sample.all {
-      <menus.MenuItem on.click={ask_to_start_over(sample)}>{sample.label}</menus.MenuItem>
+      <menus.MenuItem on.click={ask_to_start_over(:sample(sample))}>{sample.label}</menus.MenuItem>
     }
   </menus.Menu>
 }

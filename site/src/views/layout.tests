@@ -148,7 +148,7 @@ test "a friend's top bar and New's choices show whole, even in the smallest wind
 
     tab.click("New")
     choices = tab.bounding_boxes(role(:menuitem))
-    expect choices.size == 4 and not tab.overflows_horizontally(css("html"))
+    expect choices.size == 5 and not tab.overflows_horizontally(css("html"))
     rest = tab.bounding_boxes(css(".desk, footer button, .message p"))
     expect (bar + choices + rest).all(part => is_inside(part, window(width, height)))
     tab.press("escape")
