@@ -12,13 +12,11 @@ import ../rules/packing { Meeting }
 import ../rules/patent
 import ../rules/samples { Sample }
 import ../rules/sheet { Point }
+import ../rules/start { Start }
 import ../rules/wheel { Wheel }
 import ./drive
 import ./hunt
 import ./tools
-
-// What New can start from.
-pub type Start = sample(Sample) | copy_of(Invention)
 
 pub var invention = Invention(Machine(), new_seed())
 
@@ -45,7 +43,7 @@ live saved = storage.slot<Text>(
   "invention",
   "",
   from_text: read_saved,
-  on.outside_change: if not @is_visiting { open() },
+  on.outside_change: if not @is_visiting { open(router.fragment()) },
 )
 
 // The slot keeps a copy of whatever this refuses, before it saves over that.
@@ -57,13 +55,18 @@ fn read_saved(stored: Str) -> Text? {
 task follow_address {
   restart on router.fragment()
 
-  if router.fragment() != @followed { open() }
+  if router.fragment() != @followed { open(router.fragment()) }
 }
 
 // Shows the machine that's in the address, or else the one that's saved.
-fn open() {
-  shared = patent.from_link(router.fragment())
-  if shared is none and not router.fragment().is_empty() {
+fn open(fragment: Str) {
+  // What a link shows depends on nothing that's saved, or was done before.
+  claim if patent.from_link(fragment) is some(original) {
+    @invention == original and @visited == original
+  }
+
+  shared = patent.from_link(fragment)
+  if shared is none and not fragment.is_empty() {
     toasts.show("That link is damaged, so here's your own sheet.", kind: :warning)
   }
 
@@ -71,7 +74,7 @@ fn open() {
     toasts.show("Your saved sheet can't be read, so here's a sample.", kind: :warning)
   }
 
-  @followed = router.fragment()
+  @followed = fragment
   @visited = shared
   tools.choose(if @is_visiting { :hand } else { :pen })
   @history.clear()
@@ -152,11 +155,7 @@ pub fn has_own_drawing() -> Bool {
 
 pub fn start_over(start: Start) {
   tools.choose(:pen)
-  next = match start {
-    :sample(sample) => Invention(sample.machine(), new_seed())
-    :copy_of(original) => original.hidden_again(new_seed())
-  }
-
+  next = start.invention(new_seed())
   if @is_visiting { end_visit(next) } else { change(next) }
 }
 

@@ -7,8 +7,9 @@ import widgets/toasts
 import ../art/picture
 import ../rules/patent
 import ../rules/samples { Sample }
+import ../rules/start { Start }
 import ../state/drive
-import ../state/workshop { Start }
+import ../state/workshop
 
 pub view Header() {
   var is_sharing = false
