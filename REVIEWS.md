@@ -38,3 +38,39 @@ In Chromium, on the built page, with no other fault and no panic:
 - Scribbles of up to 28 seconds, 425 gears with 40 belts, and 660 gears. The slowest step was erasing all 660 at once, at 2.6 seconds.
 
 Through the packer alone: thousands of triangles, ellipses, rectangles of four strokes, short joins between trains and lines over the edge, and redrawing across an erased gear in each sample.
+
+## 2027-01-09, a second review, of 734393c
+
+One more bug, a wrong message. It loses nothing and breaks no rule of SPEC.md. The code is as it was for the first review, so bugs 1 and 2 are still open.
+
+### Bug
+
+**3. The page can tell of a loop where there's none.**
+
+- Input: on a blank sheet, draw from (1500, 3500) to (10500, 3500), and then across it from (4500, 2400) to (10500, 4600).
+- Right answer: the usual "Draw any line, and it fills with gears. Touch an old line to mesh with it." The two lines make an X of 17 gears and 16 meshes, so no loop was drawn and none was closed. README.md keeps the news of a changed count for a loop that would jam.
+- What it did: "An odd number of gears would have jammed that loop, so it got an even number." The gears themselves were right. Through the packer, it happened to 12 of 3,000 slanting lines across that first one, and to 1 of 8,000 random pairs of lines.
+
+### For the owner to decide
+
+Each was seen, and may be as you want it.
+
+- **Save picture shows a friend where the plug is.** Open a link, and press Save picture before hunting. The file has one cord, the motor's, leaving the paper straight out from its plug. With that plug at (7744, 6550), the cord crossed the bottom edge at 7744. A copy is kept from giving that away, but the picture isn't.
+- **A hand that rests on a touch screen takes the stroke.** Rest a finger at (9000, 6000), and draw from (1500, 1500) to (10500, 1500) with a stylus. The line gets no gears and no message, and the finger leaves one gear. A line by a second finger is lost too. If the stylus comes down first, all is well.
+- **An open Share box keeps an old link.** Press Share on a sheet of 14 gears, and draw a line in a second tab. The first tab now shows 19 gears behind the box, which says "The whole machine is in this link" and still has the link of 14.
+- **"There's no room" can be said where there is.** Draw from (1500, 1500) to (10500, 1500), from (2000, 3000) to (10000, 3000), and from (5400, 1700) to (5400, 2800), which ends just on a still gear's teeth. It gets no gear and no mark, and 9 gears stay still. Drawn the other way, or 20 units to either side, it joins them. It's the rare missed join that README.md names, but it was 6 of 3,652 such rungs.
+- **On a phone, the notice of a failed save covers the tools.** At 390 by 844, with the browser's storage blocked, draw a line. "Your changes couldn't be saved on this device." lies over all six tools until it's dismissed.
+- **In a dark high-contrast theme the paper can't be seen.** With forced colors, the sheet and the desk are one black, so nothing shows where a line can go. The gears and the buttons show well.
+
+### What was tried
+
+In Chromium, on the built page, with no other fault and no panic:
+
+- Touch and stylus events, sent through the browser's own input and not from a real screen. Drawing, erasing, wiring and hunting by finger, upright and sideways, a pinch, a long press, and turning the phone in mid-stroke. A tap just after a quick swipe was lost, but so it was on a plain page, so that's the browser's doing.
+- Storage that's full, blocked, or cleared from another tab. A link opened over a drawing that couldn't be saved, a link with a query, and drawing on under a damaged link.
+- Tab order and drawing by keys. Ctrl+Z with nothing focused, as a capital and on a Russian layout. Over 200 steps of Undo and Redo. Copy link, and closing a menu or a dialog by a click on the sheet.
+- A quarter turn by hand, with each gear's angle measured. The speeds after a join and its Undo. A friend's "Hide it again" and its Undo.
+- 200 sizes of window around the layout's breakpoints, with the longest message, with and without a touch screen. Browser fonts of 20 and 24 pixels.
+- A phone's screen with the processor slowed six times. It drew 25 frames a second with 97 gears, and the longest stall in a long scribble was 2.4 seconds.
+
+Through the packer alone: 6,000 lines that start or end on another, 4,000 lassos, 2,500 chords of a ring and 483 arcs closed by a second stroke. Each was joined or marked. Also shaky lines rounded to pixels, dots, short and parallel lines, lines that slant off the sheet, and mending an erased gear from rim to rim.
