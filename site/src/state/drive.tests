@@ -1,7 +1,8 @@
 // Reads the angles of moving gears back from the page.
 import test_tabs { BrowserTab, css, open_blank_tab, wait }
 import ../helpers {
-  DrawnGear, blank_sheet, circle, contacts, drag, drawn_gears, teeth_turned, turned_in_step, watch,
+  DrawnGear, blank_sheet, circle, contacts, directions, drag, drawn_gears, message, place_of,
+  send_to_friend, teeth_turned, turned_in_step, two_lines_to_belt, watch,
 }
 
 with test_tabs
@@ -117,4 +118,75 @@ test "the page opens paused for someone who asks for less motion" {
   tab.click("Run")
   wait(500ms)
   expect tab.attribute(first, "transform") != angle
+}
+
+const long_line = [(1500, 1500), (10500, 1500)]
+
+fn wire(tab: BrowserTab, place: (Int, Int)) {
+  tab.click("Wire")
+  drag(tab, [place])
+}
+
+// Rubs through these places, and waits until any coasting is over.
+fn erase(tab: BrowserTab, places: [(Int, Int)]) {
+  tab.click("Erase")
+  drag(tab, places)
+  wait(4s)
+}
+
+fn wired_place(tab: BrowserTab) -> (Int, Int) {
+  tab.click("Wire")
+  place_of(tab, ".motor .appliance")
+}
+
+test "erasing the wired end of a line reverses nothing, even after a reload or from a link" {
+  set_time_limit(240s)
+  tab = blank_sheet()
+  tab.set_frame_rate(10)
+  drag(tab, long_line)
+
+  // Each wiring lays the cords another way.
+  for attempt in 0..4 {
+    if attempt > 0 { tab.click("Undo") }
+    wire(tab, (1500, 1500))
+    wait(1s)
+    expect directions(tab) == "+-+-+-+-+-"
+    erase(tab, [(1500, 1500)])
+    expect directions(tab) == "-+-+-+-+-"
+  }
+
+  tab.reload()
+  wait(1s)
+  expect directions(tab) == "-+-+-+-+-"
+  friend = send_to_friend(tab)
+  friend.set_frame_rate(10)
+  wait(1s)
+  expect directions(friend) == "-+-+-+-+-"
+}
+
+test "erasing a wired gear in mid-line leaves the larger piece turning as it was" {
+  set_time_limit(240s)
+  tab = blank_sheet()
+  tab.set_frame_rate(10)
+  drag(tab, long_line)
+  for _ in 0..4 {
+    wire(tab, (3374, 1500))
+    erase(tab, [(3374, 1500)])
+    expect directions(tab) == "00-+-+-+-"
+    expect message(tab)
+      == ["2 gears are standing still. Draw a line or a belt from there to a moving gear."]
+    tab.click("Undo")
+  }
+}
+
+test "the cord stays with the smaller of two parts, until all of that is erased" {
+  set_time_limit(240s)
+  tab = two_lines_to_belt()
+  wire(tab, (2000, 5000))
+  erase(tab, [(2000, 5000)])
+  expect directions(tab) == "0000000000" + "-+-" and wired_place(tab) == (4072, 5000)
+  tab.click("Undo")
+  expect wired_place(tab) == (2000, 5000)
+  erase(tab, [(2000, 5000), (5000, 5000)])
+  expect directions(tab) is "+-+-+-+-+-" | "-+-+-+-+-+"
 }
