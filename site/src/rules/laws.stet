@@ -1,6 +1,8 @@
 // The brief's rules in its own terms. Each is proved of every Machine, and none of this is built.
 // The laws measure for themselves, in plain numbers, so that a slip in wheel.stet can't bend them.
 import ./belt { Belt }
+import ./gear { Gear }
+import ./invention { Invention }
 import ./linkage { Chain, are_joined, are_linked, is_chain, leads }
 import ./machine { Machine, closes_loop, is_part_of, is_unmoved }
 import ./motion { Motion, have_same_leads }
@@ -208,6 +210,105 @@ pub proof fn erasing_jolts_no_gear(
   }
 
   // Gears that are still one train were one before, so they had travelled alike.
+  erasing_joins_no_trains(before, after, i)
+
+  // No two gears have the same wheel.
+  prove every gear in after.gears {
+    every former in before.gears {
+      if former.wheel == gear.wheel { is_unmoved(former, gear) }
+    }
+  }
+}
+
+// 1 if the motor turns this gear clockwise, -1 if counterclockwise, and 0 if it stands still.
+spec fn driving(invention: Invention, wheel: Wheel) -> Int {
+  gear = invention.machine.gears.first_where(each => each.wheel == wheel) else return 0
+  spec wired = invention.machine.gears[invention.driver]
+  if gear.train != wired.train { 0 } else if gear.spin == wired.spin { 1 } else { -1 }
+}
+
+// No still gear has started, if any gear of the cord's train is left.
+pub spec fn starts_nothing(before: Invention, after: Invention) -> Bool {
+  spec left = after.machine.gears
+  if (any gear in left { driving(before, gear.wheel) != 0 }) {
+    every gear in left {
+      driving(before, gear.wheel) != 0 or driving(after, gear.wheel) == 0
+    }
+  }
+}
+
+// Each gear is still or turns as it did, if any is left that turned the same way as the cord's.
+pub spec fn reverses_nothing(before: Invention, after: Invention) -> Bool {
+  spec left = after.machine.gears
+  if (any gear in left { driving(before, gear.wheel) == 1 }) {
+    every gear in left {
+      driving(after, gear.wheel) == 0 or driving(after, gear.wheel) == driving(before, gear.wheel)
+    }
+  }
+}
+
+pub proof fn erasing_starts_and_reverses_nothing(before: Invention, left: Machine) {
+  require is_part_of(left, before.machine)
+
+  spec after = before.rebuilt(left)
+  claim starts_nothing(before, after)
+  claim reverses_nothing(before, after)
+
+  if not left.gears.is_empty() {
+    spec wired = driving(before, left.gears[after.driver].wheel)
+    prove every gear in left.gears {
+      driving(before, gear.wheel) == 0 or wired == 1 or wired == driving(before, gear.wheel)
+    } by {
+      if driving(before, gear.wheel) != 0 { the_cord_goes_to_the_best_piece(before, left, gear) }
+    }
+
+    prove every gear in left.gears {
+      driving(after, gear.wheel) == 0
+        or driving(before, gear.wheel) == wired * driving(after, gear.wheel)
+    } by {
+      a_piece_turns_with_its_wired_gear(before, after, gear)
+    }
+  }
+}
+
+// Take any `rival` that's left of the cord's train. The gear that has the cord now was in that
+// train too, and turned the same way as the cord's if the rival did.
+pub proof fn the_cord_goes_to_the_best_piece(before: Invention, left: Machine, rival: Gear) {
+  require left.gears.has(rival), driving(before, rival.wheel) != 0
+
+  spec wired = left.gears[before.rebuilt(left).driver]
+  spec turned_alike = driving(before, wired.wheel) == driving(before, rival.wheel)
+  claim turned_alike or driving(before, wired.wheel) == 1
+
+  // If the cord had to move, it passed over no larger piece that would have done as well.
+  claim if turned_alike
+      and (every gear in left.gears { gear.wheel != before.driven_gear()?.wheel }) {
+    train_size(left, wired) >= train_size(left, rival)
+  }
+}
+
+spec fn train_size(machine: Machine, gear: Gear) -> Int {
+  machine.gears.count(other => other.train == gear.train)
+}
+
+proof fn a_piece_turns_with_its_wired_gear(before: Invention, after: Invention, gear: Gear) {
+  require is_part_of(after.machine, before.machine), after.machine.gears.has(gear)
+
+  spec wired = driving(before, after.machine.gears[after.driver].wheel)
+  claim driving(after, gear.wheel) == 0
+    or driving(before, gear.wheel) == wired * driving(after, gear.wheel)
+
+  erasing_joins_no_trains(before.machine, after.machine, after.driver)
+}
+
+proof fn erasing_joins_no_trains(before: Machine, after: Machine, i: Size) {
+  require is_part_of(after, before), i < after.gears.size
+  claim every gear in after.gears {
+    if gear.train == after.gears[i].train {
+      were_one_train(before, after.gears[i].wheel, gear.wheel)
+    }
+  }
+
   prove every j in 0..after.gears.size {
     every chain: Chain {
       if leads(after.gears, after.belts, chain, i, j) {
@@ -225,13 +326,6 @@ pub proof fn erasing_jolts_no_gear(
   } by {
     // Gears of one train have such a chain.
     a_train_is_the_gears_that_meshes_and_belts_join(after, i, j)
-  }
-
-  // No two gears have the same wheel.
-  prove every gear in after.gears {
-    every former in before.gears {
-      if former.wheel == gear.wheel { is_unmoved(former, gear) }
-    }
   }
 }
 

@@ -7,7 +7,8 @@ import widgets/toasts
 import ../rules/belt { Belt }
 import ../rules/belting { Outcome }
 import ../rules/invention { Invention }
-import ../rules/machine { Machine }
+import ../rules/laws
+import ../rules/machine { Machine, is_part_of }
 import ../rules/packing { Meeting }
 import ../rules/patent
 import ../rules/samples { Sample }
@@ -138,12 +139,24 @@ pub fn wire(gear: Size) { change(Invention(@machine, new_seed(), driver: gear)) 
 pub fn hide_cord() { change(@invention.hidden_again(new_seed())) }
 
 pub fn erase(doomed: Set<Size>, doomed_belts: [Belt]) {
+  claim before change(next) {
+    laws.starts_nothing(old @invention, next) and laws.reverses_nothing(old @invention, next)
+  }
+
   var left = copy @machine
-  for belt in doomed_belts { left = left.without_belt(belt) }
+  for belt in doomed_belts {
+    invariant is_part_of(left, @machine)
+
+    left = left.without_belt(belt)
+  }
+
   for index in reverse 0..left.gears.size {
+    invariant is_part_of(left, @machine)
+
     if doomed.has(index) { left = left.without(index) }
   }
 
+  proof laws.erasing_starts_and_reverses_nothing(@invention, left)
   change(@invention.rebuilt(left))
 }
 
