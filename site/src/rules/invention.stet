@@ -1,6 +1,7 @@
 // An invention is a machine and its secret: which gear the cord drives, and how the cord is laid.
-import ./gear { Gear }
+import ./gear { Gear, Spin }
 import ./machine { Machine }
+import ./wheel { Wheel }
 
 pub type Invention {
   pub readonly machine: Machine,
@@ -50,7 +51,26 @@ pub fn Invention.rebuilt(self, machine: Machine) -> Invention {
   }
 
   wheel = @driven_gear()?.wheel
-  Invention(machine, @seed, driver: machine.gears.find_where(gear => gear.wheel == wheel))
+  kept = machine.gears.find_where(gear => gear.wheel == wheel)
+  Invention(machine, @seed, driver: if kept is none { @heir_among(machine.gears) } else { kept })
+}
+
+// Which of these gets the cord when its gear has gone, if any was in that one's train. The motor
+// will turn it clockwise, so having turned that way counts for more than the size of its piece.
+fn Invention.heir_among(self, gears: [Gear]) -> Size? {
+  moving = gears.filter(gear => @direction(gear.wheel) is not none)
+  heir = try moving.max_by(
+    gear => (@direction(gear.wheel) == :clockwise, gears.count(other => other.train == gear.train))
+  )
+  gears.find(heir)
+}
+
+// The way that the motor turns a wheel, if it does.
+fn Invention.direction(self, wheel: Wheel) -> Spin? {
+  driven = try @driven_gear()
+  gear = try @machine.gears.first_where(each => each.wheel == wheel)
+  if gear.train != driven.train { return none }
+  if gear.spin == driven.spin { Spin.clockwise } else { Spin.counterclockwise }
 }
 
 // The cords are laid by another seed, and the same gears go on turning the same way.
