@@ -82,6 +82,11 @@ pub fn directions(tab: BrowserTab) -> Text {
   watch(tab).map(teeth => if teeth > 0.0 { "+" } else if teeth < 0.0 { "-" } else { "0" }).join("")
 }
 
+pub fn save_picture(tab: BrowserTab) -> Text {
+  tab.click("Save picture")
+  tab.downloads().last()?.text() else panic("nothing was saved")
+}
+
 pub fn message(tab: BrowserTab) -> List<Text> { tab.texts(css(".message p")) }
 
 // The first click only brings the lens there, if it was far away.
@@ -277,7 +282,24 @@ pub fn pictured_gears(file: Str, time: Int) -> List<DrawnGear> {
   })
 }
 
-// The same for its belts.
+// The width and height of a saved picture.
+pub fn pictured_size(file: Str) -> (F64, F64) {
+  box = numbers_in(between(file, `viewBox="`, `"`))
+  (box[2], box[3])
+}
+
+// Where a saved picture shows each axle, from the top left of its paper, which 200 of desk surround.
+pub fn pictured_axles(file: Str) -> List<Point> {
+  expect file.contains(`viewBox="-200 -200 `)
+  axles = pictured_gears(file, 0).map(gear => sheet.point(F64(gear.place.0), F64(gear.place.1)))
+  if not file.contains(`<g id="sheet"`) { return axles }
+  transform = between(file, `<g id="sheet" transform="`, `"`)
+  angle = number_between(transform, "rotate(", ")").to_radians()
+  shift = if transform.starts_with("translate(") { numbers_in(between(transform, "(", ")")) } else { [0.0, 0.0] }
+  axles.map(axle => sheet.point(shift[0], shift[1]) + sheet.polar(axle.length(), axle.y.atan2(axle.x) + angle))
+}
+
+// The belts of a saved picture, once it has run for some milliseconds.
 pub fn pictured_belts(file: Str, time: Int) -> List<DrawnBelt> {
   file.split_text(`<g class="belt"`).list()[1..].map(group => {
     belt = drawn_belt(name => between(group, " {name}=\"", `"`))

@@ -1,6 +1,9 @@
 // Where things land on the screen, in a wide window and in a tall one that turns the sheet.
-import test_tabs { BrowserTab, css }
-import ../helpers { blank_sheet, drag, drawn_gears, gear_count, hold, point_at, teeth_turned }
+import test_tabs { BrowserTab, css, wait }
+import ../helpers {
+  blank_sheet, drag, drawn_gears, gear_count, hold, pictured_axles, pictured_gears, pictured_size,
+  point_at, save_picture, teeth_turned, watch,
+}
 
 with test_tabs
 
@@ -145,4 +148,31 @@ test "a line along the bottom of the sheet leaves the caption clear" {
     lowest_tooth = y + F64(22 * gear.teeth + 36)
     expect paper.y + lowest_tooth / F64(seen.1) * paper.height <= caption.y
   }
+}
+
+test "a T that's drawn on an upright phone is saved upright, and lies down once the window is wide" {
+  set_time_limit(120s)
+  tab = blank_sheet()
+  tab.set_frame_rate(10)
+  tab.resize(390, 844)
+  drag(tab, [(1000, 2000), (6200, 2000)])
+  bar = gear_count(tab)
+  drag(tab, [(3600, 2000), (3600, 10000)])
+  tall = save_picture(tab)
+  expect pictured_size(tall) == (7600.0, 12400.0)
+  axles = pictured_axles(tall)
+  expect axles[..bar].all(axle => axle.y.is_near(2000.0, 50.0))
+  expect axles.size > bar + 5
+    and axles[bar..].all(axle => axle.x.is_near(3600.0, 100.0) and axle.y > 2400.0)
+
+  wait(5s)
+  pictured = teeth_turned(pictured_gears(tall, 0), pictured_gears(tall, 200))
+  for i, teeth in watch(tab) {
+    expect teeth.abs() > 0.4 and teeth.is_near(pictured[i], 0.01)
+  }
+
+  tab.resize(1280, 800)
+  wide = save_picture(tab)
+  expect pictured_size(wide) == (12400.0, 7600.0)
+  expect pictured_axles(wide)[..bar].all(axle => axle.x.is_near(2000.0, 50.0))
 }
