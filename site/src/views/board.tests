@@ -1,8 +1,8 @@
 // Where things land on the screen, in a wide window and in a tall one that turns the sheet.
 import test_tabs { BrowserTab, css, wait }
 import ../helpers {
-  blank_sheet, drag, drawn_gears, gear_count, hold, pictured_axles, pictured_gears, pictured_size,
-  point_at, save_picture, teeth_turned, watch,
+  belted_lines, blank_sheet, drag, drawn_gears, gear_count, hold, pictured_axles, pictured_gears,
+  pictured_size, point_at, save_picture, send_to_friend, teeth_turned, watch,
 }
 
 with test_tabs
@@ -175,4 +175,24 @@ test "a T that's drawn on an upright phone is saved upright, and lies down once 
   wide = save_picture(tab)
   expect pictured_size(wide) == (12400.0, 7600.0)
   expect pictured_axles(wide)[..bar].all(axle => axle.x.is_near(2000.0, 50.0))
+}
+
+test "in any shape of window, the saved picture has the sheet's shape and each gear where it's seen" {
+  set_time_limit(240s)
+  maker = belted_lines()
+  tab = if each(true, false) { maker } else { send_to_friend(maker) }
+  tab.set_frame_rate(4)
+  for (across, down) in [(390, 844), (844, 390), (700, 700), (701, 700), (900, 1400), (1280, 800)] {
+    tab.resize(across, down)
+    file = save_picture(tab)
+    (paper, size) = (tab.bounding_box(css("#sheet")), pictured_size(file))
+    seen = ((size.0 - 400.0).to_int_clamped(), (size.1 - 400.0).to_int_clamped())
+    expect (F64(seen.0) / F64(seen.1)).is_near(paper.width / paper.height, 0.01)
+    axles = pictured_axles(file)
+    expect axles.size == 14
+    for i, axle in axles {
+      (x, y) = seen_at(tab, ".gear:nth-child({i + 1}) > circle:last-child", seen)
+      expect axle.x.is_near(x, 30.0) and axle.y.is_near(y, 30.0)
+    }
+  }
 }
