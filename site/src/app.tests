@@ -1,8 +1,8 @@
 import test_tabs { css, open_tab, wait }
 import ./helpers {
   belted_lines, blank_sheet, clashes, crossings, directions, drag, drawn_belts, drawn_gears,
-  gear_count, hold, pictured_belts, pictured_gears, place_of, point_at, send_to_friend,
-  teeth_turned, transform_of, unplug, watch,
+  gear_count, hold, pictured_belts, pictured_gears, pictured_parts, place_of, point_at,
+  send_to_friend, teeth_turned, transform_of, unplug, watch,
 }
 
 with test_tabs
@@ -122,14 +122,13 @@ test "the saved picture has each gear in its place, turning at its own rate, and
   drag(tab, [drawn_gears(tab)[driver].place])
   tab.click("Save picture")
   file = tab.downloads()[0].text()
-  groups = file.split_text("<g ").list()
+  groups = pictured_parts(file)
   gears = drawn_gears(tab)
-  expect groups.size == gears.size + 1
+  expect groups.size == gears.size
   for i, gear in gears {
-    expect groups[i + 1].contains("translate({gear.place.0} {gear.place.1})")
+    expect groups[i].contains("translate({gear.place.0} {gear.place.1})")
     turn = if i % 2 == driver { 360 } else { -360 }
-    expect groups[i + 1].contains("to=\"{turn}\" dur=\"{gear.teeth * 400}ms\"")
-      == (i < gears.size - 1)
+    expect groups[i].contains("to=\"{turn}\" dur=\"{gear.teeth * 400}ms\"") == (i < gears.size - 1)
   }
 
   expect clashes(pictured_gears(file, 0)) == []
@@ -284,7 +283,7 @@ test "a crossed belt outlasts wiring and a reload, is in the picture, and runs f
 
   tab.click("Save picture")
   file = tab.downloads()[0].text()
-  groups = file.split_text("<g ").list()[1..]
+  groups = pictured_parts(file)
   expect groups[0].contains(`to="360" dur="10400ms"`)
     and groups[12].contains(`to="-360" dur="6400ms"`)
   expect pictured_belts(file, 0).map(belt => belt.course)

@@ -268,6 +268,11 @@ fn number_between(text: Str, start: Str, end: Str) -> F64 {
   between(text, start, end).to_float() else panic("there's no number after {start}")
 }
 
+// The markup of each gear of a saved picture, and then of each belt.
+pub fn pictured_parts(file: Str) -> List<Text> {
+  between(file, `<g id="sheet"`, "</g>\n</svg>").split_text("<g ").list()[1..].map(part => part)
+}
+
 // The gears of a saved picture, once it has run for some milliseconds.
 pub fn pictured_gears(file: Str, time: Int) -> List<DrawnGear> {
   outlines = List.filled_by(19, i => shapes.body(8 + i))
@@ -288,15 +293,23 @@ pub fn pictured_size(file: Str) -> (F64, F64) {
   (box[2], box[3])
 }
 
-// Where a saved picture shows each axle, from the top left of its paper, which 200 of desk surround.
+// Where a saved picture shows each axle, from the top left of its paper, which 200 of desk
+// surround.
 pub fn pictured_axles(file: Str) -> List<Point> {
   expect file.contains(`viewBox="-200 -200 `)
   axles = pictured_gears(file, 0).map(gear => sheet.point(F64(gear.place.0), F64(gear.place.1)))
-  if not file.contains(`<g id="sheet"`) { return axles }
   transform = between(file, `<g id="sheet" transform="`, `"`)
   angle = number_between(transform, "rotate(", ")").to_radians()
-  shift = if transform.starts_with("translate(") { numbers_in(between(transform, "(", ")")) } else { [0.0, 0.0] }
-  axles.map(axle => sheet.point(shift[0], shift[1]) + sheet.polar(axle.length(), axle.y.atan2(axle.x) + angle))
+  shift = if transform.starts_with("translate(") {
+    numbers_in(between(transform, "(", ")"))
+  } else {
+    [0.0, 0.0]
+  }
+
+  axles.map(
+    axle => sheet.point(shift[0], shift[1])
+      + sheet.polar(axle.length(), axle.y.atan2(axle.x) + angle)
+  )
 }
 
 // The belts of a saved picture, once it has run for some milliseconds.

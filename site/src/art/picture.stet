@@ -17,20 +17,23 @@ const margin = 200
 const pale = 0.4
 
 // Only numbers and the page's own constants go into the file, so nothing needs escaping.
-pub fn svg(invention: Invention) -> Text {
+pub fn svg(invention: Invention, is_upright: Bool) -> Text {
   (machine, driven) = (invention.machine, invention.driven_gear())
   gears = machine.gears.map(gear => cog(gear, machine.has_belt_on(gear.wheel), driven))
   belts = machine.belts.map(belt => strap(belt, machine.gears[machine.index_of(belt.from)], driven))
-  (across, down) = (width + 2 * margin, height + 2 * margin)
+  seen = shapes.seen_size(is_upright)
+  (across, down) = (seen.0 + 2 * margin, seen.1 + 2 * margin)
   """
     <svg xmlns="http://www.w3.org/2000/svg" viewBox="{-margin} {-margin} {across} {down}"
       stroke-linecap="round" stroke-linejoin="round" fill-rule="evenodd">
     <title>Perpetual motion</title>
     <rect x="{-margin}" y="{-margin}" width="{across}" height="{down}" fill="#4a3423"/>
+    <g id="sheet" transform="{shapes.sheet_transform(is_upright)}">
     <path d="{stray_cord(invention)}" stroke="#1d1611" stroke-width="46"/>
     <rect width="{width}" height="{height}" rx="30" fill="#f8efd9"/>
     <path d="{shapes.frame(machine)}" stroke="#b2a288" stroke-width="64"/>
     {(gears + belts).join("\n")}
+    </g>
     </svg>
     """
 }

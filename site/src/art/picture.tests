@@ -1,6 +1,7 @@
 // Reads a saved picture as a browser would, and goes only by what's in the file.
 import ../helpers {
-  between, contacts, expect_belts_in_step, pictured_belts, pictured_gears, turned_in_step,
+  between, contacts, expect_belts_in_step, pictured_belts, pictured_gears, pictured_parts,
+  turned_in_step,
 }
 import ../rules/doodles { lines }
 import ../rules/machine { Machine }
@@ -15,7 +16,7 @@ fn with_strays(sample: Sample) -> Invention {
 
 test "the picture's teeth fit from the start, and still do after a day" {
   invention = with_strays(each(Sample.snail, Sample.locomotive, Sample.heart))
-  file = svg(invention)
+  file = svg(invention, each(false, true))
   at_start = pictured_gears(file, 0)
   expect at_start.map(gear => (gear.place.0, gear.place.1, gear.teeth))
     == invention.machine.gears.map(
@@ -39,8 +40,9 @@ test "the picture's cord comes out from under the paper, straight out from the m
   invention = Invention(pack(Machine(), lines([(3000, 3000)])).machine, seed)
   plug = cords.lay(invention).first_where(cord => cord.appliance == :motor)?.plug()
     else panic("there's no motor")
-  (under_paper, some(on_paper)) =
-    svg(invention).cut_text(`<rect width="12000" height="7200"`) else panic("there's no paper")
+  (under_paper, some(on_paper)) = svg(invention, false)
+      .cut_text(`<rect width="12000" height="7200"`)
+    else panic("there's no paper")
   expect under_paper.split_text("<path").list().size == 2 and not on_paper.contains("#1d1611")
 
   numbers = between(under_paper, `<path d="M`, `"`)
@@ -73,7 +75,7 @@ test "the picture's belts travel with their pulleys, and whatever nothing drives
   machine = machine
     .plus_belt(Belt { from: wheels[from], to: wheels[to], is_crossed: each(false, true) })
     .plus_belt(Belt { from: wheels[7], to: wheels[4] })
-  file = svg(Invention(machine, 7, driver: each(0, 1, 2)))
+  file = svg(Invention(machine, 7, driver: each(0, 1, 2)), each(false, true))
   expect pictured_belts(file, 0).size == 2
 
   // That's when the stitches have gone once round, and their animation starts again.
@@ -92,7 +94,7 @@ test "the picture's belts travel with their pulleys, and whatever nothing drives
   }
 
   // The gears come first, so the belts are in front.
-  groups = file.split_text("<g ").list()[1..]
+  groups = pictured_parts(file)
   expect groups.map(group => group.contains(`opacity="0.4"`))
     == [false, false, false, false, true, true, true, true, false, true]
   expect groups[..8].map(group => group.split_text("<path").list().size - 1)

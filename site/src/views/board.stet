@@ -1,4 +1,5 @@
 // The sheet on the desk. It passes the pointer on to the tools, in the sheet's own coordinates.
+import ../art/shapes
 import ../rules/sheet { Point, height, width }
 import ../state/keys
 import ../state/tools
@@ -9,7 +10,7 @@ import ./gears
 import ./underside
 
 // In a tall window the sheet gets a quarter turn, so that it can fill a phone's screen.
-var is_upright = false
+pub var is_upright = false
 
 task follow_orientation {
   loop {
@@ -28,6 +29,8 @@ fn locate(event: PointerEvent) -> Point {
 }
 
 pub view Board() {
+  live seen = shapes.seen_size(@is_upright)
+
   <div class="desk">
     <div
       class="paper"
@@ -38,7 +41,7 @@ pub view Board() {
         id="sheet"
         class.on-plug={hunt.plug_at(tools.pointer) is not none}
         class="tool-{tools.tool.name}"
-        viewBox={if @is_upright { "0 0 {height} {width}" } else { "0 0 {width} {height}" }}
+        viewBox="0 0 {@seen.0} {@seen.1}"
         role="application"
         aria-label="The sheet. The arrow keys move the tool, and Space presses or lifts it."
         tabindex="0"
@@ -48,7 +51,7 @@ pub view Board() {
         on.pointerup={tools.release(:pointing(event.id))}
         on.pointercancel={if tools.is_held_by(:pointing(event.id)) { tools.cancel() }}
       >
-        <g transform={if @is_upright { "translate({height} 0) rotate(90)" } else { "rotate(0)" }}>
+        <g transform={shapes.sheet_transform(@is_upright)}>
           <gears.Gears/>
           if tools.tool == :pen and tools.is_pressed { <gears.Sketch/> }
           if tools.belt_start is some(start) { <belts.Dragged start={start}/> }

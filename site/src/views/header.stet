@@ -10,6 +10,7 @@ import ../rules/samples { Sample }
 import ../rules/start { Start }
 import ../state/drive
 import ../state/workshop
+import ./board
 
 pub view Header() {
   var is_sharing = false
@@ -95,9 +96,8 @@ view IconButton(label: Str, icon: icons.Drawing, ...button) {
 }
 
 fn save_picture() {
-  Files.download(
-    File([picture.svg(workshop.invention)], "perpetual-motion.svg", type: "image/svg+xml")
-  )
+  svg = picture.svg(workshop.invention, board.is_upright)
+  Files.download(File([svg], "perpetual-motion.svg", type: "image/svg+xml"))
   toasts.show("Saved. Open it in a browser to see it run.")
 }
 
