@@ -1,7 +1,8 @@
 // Hunting for the plug and hiding the cord again leave the machine as it was wired.
 import test_tabs { BrowserTab, css, wait }
 import ../helpers {
-  blank_sheet, drag, drawn_gears, place_of, routes, send_to_friend, unplug, watch,
+  belted_lines, blank_sheet, drag, drawn_gears, place_of, routes, save_picture, send_to_friend,
+  unplug, watch,
 }
 
 with test_tabs
@@ -41,4 +42,17 @@ test "Hide it again lays new cords and puts the plugs back, and the same gears t
   }
 
   expect drawn_gears(tab).map(gear => (gear.place, gear.teeth)) == gears
+}
+
+test "the saved picture is the same after the cord is hidden again, and for a friend" {
+  set_time_limit(120s)
+  tab = belted_lines()
+  first = save_picture(tab)
+  expect first.split_text(`stroke="#1d1611"`).list().size - 1 == 1
+  tab.click("Hunt")
+  unplug(tab, "motor")
+  expect save_picture(tab) == first
+  tab.click("Hide it again")
+  expect save_picture(tab) == first
+  expect save_picture(send_to_friend(tab)) == first
 }
