@@ -38,6 +38,16 @@ pub fn svg(invention: Invention, is_upright: Bool) -> Text {
     """
 }
 
+// The seed alone says where the plugs are, so the picture gives none of them away.
+pub proof fn the_picture_is_the_same_wherever_the_plugs_are(
+  a: Invention,
+  b: Invention,
+  is_upright: Bool,
+) {
+  require a.machine == b.machine, a.driver == b.driver
+  claim svg(a, is_upright) == svg(b, is_upright)
+}
+
 // The paper covers all of this but the bit that crosses the desk.
 fn stray_cord(invention: Invention) -> Text {
   cord = cords.lay(invention).first_where(laid => laid.appliance == :motor) else return ""
