@@ -2,7 +2,7 @@ import test_tabs { css, open_tab, wait }
 import ./helpers {
   belted_lines, blank_sheet, clashes, crossings, directions, drag, drawn_belts, drawn_gears,
   gear_count, hold, pictured_belts, pictured_gears, pictured_parts, place_of, point_at,
-  send_to_friend, teeth_turned, transform_of, unplug, watch,
+  send_to_friend, teeth_turned, unplug, watch,
 }
 
 with test_tabs
@@ -111,7 +111,7 @@ test "a wrong plug changes nothing, and the right one stops the machine" {
   expect drawn_gears(tab) != stopped and tab.count(css(".pulled")) == 0
 }
 
-test "the saved picture has each gear in its place, turning at its own rate, and the cord at its plug" {
+test "the saved picture has each gear in its place, turning at its own rate, and the cord at its fixed place" {
   set_time_limit(120s)
   tab = blank_sheet()
   expect tab.is_disabled("Save picture")
@@ -132,8 +132,7 @@ test "the saved picture has each gear in its place, turning at its own rate, and
   }
 
   expect clashes(pictured_gears(file, 0)) == []
-  plug = transform_of(tab, ".motor .outlet")
-  expect file.contains("<path d=\"M{plug[0].to_fixed(1)} {plug[1].to_fixed(1)}L")
+  expect file.contains(`<path d="M11000 7200v7200"`)
 
   // Each gear turns the way that it does on the screen.
   tab.set_frame_rate(10)

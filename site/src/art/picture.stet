@@ -1,6 +1,5 @@
 // The moving picture that's saved: an SVG file that turns by itself, with no script.
 import ../rules/belt { Belt }
-import ../rules/cords
 import ../rules/gear { Gear }
 import ../rules/invention { Invention }
 import ../rules/motion { cruise }
@@ -12,6 +11,9 @@ import ./shapes { ink, pencil, steel }
 
 // How much of the desk shows round the paper.
 const margin = 200
+
+// How far along the sheet's bottom edge the cord comes out. No plug is ever so near a corner.
+const cord_exit = 11000
 
 // The opacity of whatever nothing drives, as on the screen.
 const pale = 0.4
@@ -29,7 +31,7 @@ pub fn svg(invention: Invention, is_upright: Bool) -> Text {
     <title>Perpetual motion</title>
     <rect x="{-margin}" y="{-margin}" width="{across}" height="{down}" fill="#4a3423"/>
     <g id="sheet" transform="{shapes.sheet_transform(is_upright)}">
-    <path d="{stray_cord(invention)}" stroke="#1d1611" stroke-width="46"/>
+    <path d="M{cord_exit} {height}v{height}" stroke="#1d1611" stroke-width="46"/>
     <rect width="{width}" height="{height}" rx="30" fill="#f8efd9"/>
     <path d="{shapes.frame(machine)}" stroke="#b2a288" stroke-width="64"/>
     {(gears + belts).join("\n")}
@@ -46,12 +48,6 @@ pub proof fn the_picture_is_the_same_wherever_the_plugs_are(
 ) {
   require a.machine == b.machine, a.driver == b.driver
   claim svg(a, is_upright) == svg(b, is_upright)
-}
-
-// The paper covers all of this but the bit that crosses the desk.
-fn stray_cord(invention: Invention) -> Text {
-  cord = cords.lay(invention).first_where(laid => laid.appliance == :motor) else return ""
-  shapes.line([cord.plug(), cord.plug() + cord.outward * F64(width)])
 }
 
 fn cog(gear: Gear, has_pulley: Bool, driven: Gear?) -> Text {

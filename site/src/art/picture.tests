@@ -3,6 +3,7 @@ import ../helpers {
   between, contacts, expect_belts_in_step, pictured_belts, pictured_gears, pictured_parts,
   turned_in_step,
 }
+import ../rules/cords
 import ../rules/doodles { lines }
 import ../rules/machine { Machine }
 import ../rules/packing { pack }
@@ -34,33 +35,18 @@ test "the picture's teeth fit from the start, and still do after a day" {
   }
 }
 
-test "the picture's cord comes out from under the paper, straight out from the motor's plug" (
+test "the picture's one cord comes out from under the paper at a fixed place, where no plug is" (
   seed: u16,
 ) {
   invention = Invention(pack(Machine(), lines([(3000, 3000)])).machine, seed)
-  plug = cords.lay(invention).first_where(cord => cord.appliance == :motor)?.plug()
-    else panic("there's no motor")
-  (under_paper, some(on_paper)) = svg(invention, false)
-      .cut_text(`<rect width="12000" height="7200"`)
-    else panic("there's no paper")
+  on_sheet = between(svg(invention, each(false, true)), `<g id="sheet"`, "</svg>")
+  (under_paper, some(on_paper)) =
+    on_sheet.cut_text(`<rect width="12000" height="7200"`) else panic("there's no paper")
   expect under_paper.split_text("<path").list().size == 2 and not on_paper.contains("#1d1611")
 
-  numbers = between(under_paper, `<path d="M`, `"`)
-    .replace("L", " ")
-    .split(' ')
-    .list()
-    .filter_map(word => word.to_float())
-  [x, y, far_x, far_y] = numbers else panic("the cord isn't one straight line")
-  expect x.is_near(plug.x, 0.06) and y.is_near(plug.y, 0.06)
-
-  // It leaves by the edge that's nearest, and crosses all of the desk.
-  expect if x <= 650.0 {
-    far_x < -200.0 and far_y == y
-  } else if x >= 11350.0 {
-    far_x > 12200.0 and far_y == y
-  } else {
-    far_x == x and if y < 3600.0 { far_y < -200.0 } else { far_y > 7400.0 }
-  }
+  // It leaves by the bottom edge, and crosses all of the desk.
+  expect under_paper.contains(`<path d="M11000 7200v7200" stroke="#1d1611"`)
+  for cord in cords.lay(invention) { expect cord.outward.y < 1.0 or cord.plug().x <= 10500.0 }
 }
 
 test "the picture's belts travel with their pulleys, and whatever nothing drives is pale and still" {
