@@ -1,11 +1,16 @@
 // What the page shows and says when a line makes a loop.
 import test_tabs { BrowserTab, css }
-import ../helpers { blank_sheet, contacts, drag, draw_idle_loop, drawn_gears, message }
+import ../helpers {
+  blank_sheet, contacts, drag, draw_idle_loop, drawn_gears, gear_count, message, unplug,
+}
 import ../rules/sheet { point }
 
 with test_tabs
 
 const plain = "Draw any line, and it fills with gears. Touch an old line to mesh with it."
+const gap = "No gears would fit and turn at the red mark, so there's a gap."
+const no_room = "There's no room for another gear along that line."
+const found = "You found the plug in 1 try!"
 
 fn number(tab: BrowserTab, name: Str) -> F64 {
   tab.attribute(css(".gap"), name)?.to_float() else panic("the mark has no {name}")
@@ -17,7 +22,7 @@ test "a loop that can't close gets a red mark in its gap and a word of why, unti
   drag(tab, [(10000, 2000), (1500, 2000), (1500, 3300), (10000, 3300)])
   expect message(tab) == [plain] and tab.count(css(".gap")) == 0
   drag(tab, [(6100, 2000), (6100, 3300)])
-  expect message(tab) == ["No gears would fit and turn at the red mark, so there's a gap."]
+  expect message(tab) == [gap]
   expect tab.count(css(".gap")) == 1 and tab.is_visible(css(".gap"))
 
   gears = drawn_gears(tab)
@@ -74,4 +79,38 @@ test "whatever a line meets, a gap is told alone, and otherwise no news of it hi
       }
     }
   }
+}
+
+// Neither of these gets a gear on the hairpin.
+const rung = [(5000, 2000), (5000, 3200)]
+const retraced = [(5000, 2000), (9000, 2000)]
+
+fn hairpin() -> BrowserTab {
+  tab = blank_sheet()
+  tab.set_frame_rate(4)
+  drag(tab, [(10000, 2000), (1500, 2000), (1500, 3200), (10000, 3200)])
+  tab
+}
+
+fn find_plug(tab: BrowserTab) {
+  tab.click("Hunt")
+  unplug(tab, "motor")
+}
+
+fn is_plug_out(tab: BrowserTab) -> Bool {
+  tab.count(css(".motor.pulled")) == 1 and tab.is_visible("Hide it again")
+}
+
+test "a line that adds no gear is explained while the plug is out, and Hunt tells of the plug again" {
+  set_time_limit(120s)
+  tab = hairpin()
+  find_plug(tab)
+  tab.click("Draw")
+  drag(tab, rung)
+  expect message(tab) == [gap] and tab.count(css(".gap")) == 1
+  expect gear_count(tab) == 21 and is_plug_out(tab)
+  drag(tab, retraced)
+  expect message(tab) == [no_room] and gear_count(tab) == 21 and is_plug_out(tab)
+  tab.click("Hunt")
+  expect message(tab) == [found]
 }
