@@ -114,3 +114,36 @@ test "a line that adds no gear is explained while the plug is out, and Hunt tell
   tab.click("Hunt")
   expect message(tab) == [found]
 }
+
+test "whatever comes of a line, the page says the same with the plug out, and then of finding it" {
+  set_time_limit(240s)
+  tab = hairpin()
+  var said = Set<Text>()
+  lines: List<List<(Int, Int)>> = [
+    rung,
+    retraced,
+    [(5000, 2000)],
+    [(3000, 3200), (3000, 6000)],
+    [(9000, 6000)],
+    [(5000, 6500), (6900, 6500), (5950, 4855), (5000, 6500)],
+  ]
+  for line in lines {
+    drag(tab, line)
+    with_plug_in = message(tab)
+    said.add(with_plug_in[0])
+    adds_gears = gear_count(tab) > 21
+    if adds_gears { tab.click("Undo") }
+
+    // The line before doesn't hide the news of the plug, even with Draw in hand again.
+    find_plug(tab)
+    expect message(tab) == [found]
+    tab.click("Draw")
+    expect message(tab) == [found]
+
+    drag(tab, line)
+    expect message(tab) == with_plug_in and is_plug_out(tab) == not adds_gears
+    tab.click(if adds_gears { "Undo" } else { "Hide it again" })
+  }
+
+  expect said.size == 5
+}
