@@ -36,6 +36,9 @@ var is_aimed = false
 // What came of the latest gesture, if that was a drag between gears with the belt.
 pub var belt_news: Outcome? = none
 
+// Whether the latest gesture drew a line, and no tool has been chosen since.
+pub var has_just_drawn = false
+
 pub live is_pressed = not @trail.is_empty()
 
 // The wheels that a belt is being dragged from and to.
@@ -108,10 +111,12 @@ pub fn release(input: Input) {
 
   cancel()
   @belt_news = news
+  @has_just_drawn = @tool == :pen
 }
 
 pub fn cancel() {
   @trail = []
   @belt_news = none
+  @has_just_drawn = false
   drive.let_go()
 }

@@ -21,7 +21,9 @@ fn advice() -> Text {
   }
 
   if belt_advice(tools.belt_news) is some(said) { return said }
-  if hunt.is_solved {
+
+  // A line that adds no gear leaves the plug out, and still has to be explained.
+  if hunt.is_solved and not tools.has_just_drawn {
     return "You found the plug in {hunt.pulled.size.with_noun("try", "tries")}!"
   }
 
