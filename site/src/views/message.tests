@@ -55,6 +55,26 @@ test "a loop says so if its count had to change, and otherwise says nothing of i
   expect message(tab) == [said] and tab.count(css(".gap")) == 0
 }
 
+test "two lines that only cross make no loop, and none is told of" {
+  set_time_limit(120s)
+  tab = blank_sheet()
+  drag(tab, [(1500, 3500), (10500, 3500)])
+  drag(tab, [(4500, 2400), (10500, 4600)])
+  gears = drawn_gears(tab)
+  expect gears.size == 17 and contacts(gears).size == 16
+  expect message(tab) == [plain]
+}
+
+test "a triangle that would have jammed gets six gears, and says so" {
+  set_time_limit(120s)
+  tab = blank_sheet()
+  drag(tab, [(5000, 4500), (6900, 4500), (5950, 2855), (5000, 4500)])
+  gears = drawn_gears(tab)
+  expect gears.size == 6 and contacts(gears).size == 6
+  expect message(tab)
+    == ["An odd number of gears would have jammed that loop, so it got an even number."]
+}
+
 test "a changed count is told first, and then the gears that are standing still" {
   set_time_limit(120s)
   tab = blank_sheet()
