@@ -11,10 +11,10 @@ fn drawn(trails: [List<Point>]) -> Packed {
 
 fn train_count(machine: Machine) -> Int { Set.of(machine.gears.map(gear => gear.train)).size }
 
-// Each mesh beyond those of a tree makes one loop.
+// Each mesh or belt beyond those of a tree makes one loop.
 fn loop_count(machine: Machine) -> Int {
   meshes = List.filled_by(machine.gears.size, i => machine.neighbors(i).size).sum() / 2
-  meshes - (machine.gears.size - train_count(machine))
+  meshes + machine.belts.size - (machine.gears.size - train_count(machine))
 }
 
 fn marks(packed: Packed) -> List<Point> {
@@ -491,4 +491,39 @@ test "a loop through a belt that can't close is marked, even if a gear lies acro
   })
 
   expect outcomes.sorted() == [(false, 1), (true, 0)]
+}
+
+// Expects the line to have made a loop for each one that it reports, and returns how many of those
+// were recounted.
+fn loops_recounted(before: Machine, packed: Packed) -> Int {
+  reported = packed.meetings.count(meeting => meeting is :closed | :recounted)
+  expect reported <= loop_count(packed.machine) - loop_count(before)
+  packed.meetings.count(meeting => meeting == :recounted)
+}
+
+test "a line that crosses another at any slant reports no loop that it hasn't made" {
+  set_time_limit(120s)
+  before = drawn([across]).machine
+  var rng = random.new(7)
+  for _ in 0..1000 {
+    from = (1000 + rng.below(10001), 500 + rng.below(2000))
+    to = (1000 + rng.below(10001), 3500 + rng.below(2000))
+    _ = loops_recounted(before, pack(before, lines([from, to])))
+  }
+}
+
+test "with belts or without, a line makes every loop that it reports" {
+  set_time_limit(120s)
+  has_belts = each(false, true)
+  var rng = random.new(7), recounted = 0
+  for _ in 0..400 {
+    var machine = Machine()
+    for corners in [2, 3, 4] {
+      packed = pack(machine, zigzag(edit rng, corners))
+      recounted += loops_recounted(machine, packed)
+      machine = if has_belts { belted_together(packed.machine, edit rng) } else { packed.machine }
+    }
+  }
+
+  expect recounted > 100
 }
