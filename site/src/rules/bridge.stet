@@ -4,7 +4,7 @@ import ./chain { Link }
 import ./machine { Machine, Refusal }
 import ./sheet { bearing, distance, polar }
 import ./stroke { Stroke }
-import ./wheel { Teeth, Wheel, are_apart, max_teeth, mesh_distance, min_teeth }
+import ./wheel { Teeth, Wheel, are_apart, are_meshed, max_teeth, mesh_distance, min_teeth }
 
 // How many of a chain's gears may be replaced.
 const most_taken_back = 2
@@ -21,7 +21,7 @@ const most_bare = 380.0
 const swings = [0.0, 0.12, -0.12, 0.25, -0.25, 0.45, -0.45, 0.7, -0.7]
 
 // `is_recounted` says that a better fit would have jammed, having an odd number of gears.
-pub data Bridge { machine: Machine, is_recounted: Bool }
+pub data Bridge { machine: Machine, closes_loop: Bool, is_recounted: Bool }
 
 // A way to go on from the chain's link number `base`.
 data Plan { base: Size, wheels: List<Wheel>, cost: F64 }
@@ -44,15 +44,22 @@ pub fn build(links: [Link], targets: [Size], stroke: Stroke, until: Size) -> Bri
 fn best_bridge(links: [Link], targets: [Size], stretch: Stroke) -> Bridge? {
   var is_recounted = false
   for plan in plans(links, targets, stretch).sorted_by(plan => plan.cost) {
-    machine = extended(links[plan.base].machine, plan.wheels) catch refusal {
+    base = links[plan.base].machine
+    machine = extended(base, plan.wheels) catch refusal {
       if refusal == :odd_loop { is_recounted = true }
       continue
     }
 
-    if not leaves_bare(machine, stretch) { return Bridge { machine, is_recounted } }
+    if leaves_bare(machine, stretch) { continue }
+    return Bridge { machine, closes_loop: meets_a_train_twice(base, plan.wheels), is_recounted }
   }
 
   none
+}
+
+fn meets_a_train_twice(machine: Machine, wheels: [Wheel]) -> Bool {
+  met = wheels.flat_map(wheel => machine.gears.filter(gear => are_meshed(gear.wheel, wheel)))
+  Set.of(met.map(gear => gear.train)).size < met.size
 }
 
 pub fn leaves_bare(machine: Machine, stretch: Stroke) -> Bool {

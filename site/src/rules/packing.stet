@@ -131,11 +131,14 @@ fn Packer.pass_by(edit self, gear: Size, point: Point) {
 fn Packer.meet(edit self, target: Size) {
   nearest = copy @machine.gears[target]
   @at = @stroke.approach(@at, nearest.wheel.center())
-  is_loop = @machine.gears[@links[@links.size - 1].tip].train == nearest.train
+  is_own_train = @machine.gears[@links[@links.size - 1].tip].train == nearest.train
   choices = [target] + @machine.neighbors(target)
   var tip = target
   if not @is_sketching and bridge.build(@links, choices, @stroke, @at) is some(built) {
     @machine = built.machine
+
+    // The chain may have been in that train only by a gear that the bridge took back.
+    is_loop = is_own_train and built.closes_loop
     @joins.push(
       if not is_loop { :linked } else if built.is_recounted { :recounted } else { :closed }
     )
