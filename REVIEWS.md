@@ -1,5 +1,7 @@
 # Reviews
 
+All that these two reviews found is settled. It has been mended, or is among README.md's limits.
+
 ## 2027-01-09, of 3f865cd
 
 Two bugs, both small. Neither loses a drawing or breaks a rule of SPEC.md. Places are in the sheet's units.
