@@ -85,6 +85,22 @@ test "in any window, every part shows whole and none covers another, for the mak
     expect tab.is_visible("Hide it again")
   }
 
+  expect_all_to_show_whole(tab, is_friend, is_solved)
+}
+
+test "every part still shows whole when a gap is told of while the plug is out" {
+  set_time_limit(240s)
+  tab = blank_sheet(has_touch: each(false, true))
+  drag(tab, [(10000, 2000), (1500, 2000), (1500, 3200), (10000, 3200)])
+  tab.click("Hunt")
+  unplug(tab, "motor")
+  tab.click("Draw")
+  drag(tab, [(5000, 2000), (5000, 3200)])
+  expect tab.has_text(css(".message"), "so there's a gap.")
+  expect_all_to_show_whole(tab, is_friend: false, is_solved: true)
+}
+
+fn expect_all_to_show_whole(tab: BrowserTab, is_friend: Bool, is_solved: Bool) {
   tab.set_frame_rate(4)
   for (width, height) in windows() {
     tab.resize(width, height)
