@@ -1,9 +1,10 @@
 import test_tabs { css, open_tab, wait }
-import ./helpers {
-  belted_lines, blank_sheet, clashes, crossings, directions, drag, drawn_belts, drawn_gears,
-  gear_count, hold, pictured_belts, pictured_gears, pictured_parts, place_of, point_at,
-  send_to_friend, teeth_turned, unplug, watch,
+import ./helpers/measuring { clashes, teeth_turned }
+import ./helpers/pictures { pictured_belts, pictured_gears, pictured_parts }
+import ./helpers/reading {
+  crossings, directions, drawn_belts, drawn_gears, gear_count, place_of, watch,
 }
+import ./helpers/steps { belted_lines, blank_sheet, drag, hold, point_at, send_to_friend, unplug }
 
 with test_tabs
 

@@ -1,8 +1,5 @@
-// Reads a saved picture as a browser would, and goes only by what's in the file.
-import ../helpers {
-  between, contacts, expect_belts_in_step, pictured_belts, pictured_gears, pictured_parts,
-  turned_in_step,
-}
+import ../helpers/measuring { contacts, expect_belts_in_step, turned_in_step }
+import ../helpers/pictures { between, pictured_belts, pictured_gears, pictured_parts }
 import ../rules/cords
 import ../rules/doodles { lines }
 import ../rules/machine { Machine }

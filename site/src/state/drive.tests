@@ -1,9 +1,8 @@
 // Reads the angles of moving gears back from the page.
 import test_tabs { BrowserTab, css, open_blank_tab, wait }
-import ../helpers {
-  DrawnGear, blank_sheet, circle, contacts, directions, drag, drawn_gears, message, place_of,
-  send_to_friend, teeth_turned, turned_in_step, two_lines_to_belt, watch,
-}
+import ../helpers/measuring { DrawnGear, contacts, turned_in_step }
+import ../helpers/reading { directions, drawn_gears, message, place_of, watch }
+import ../helpers/steps { blank_sheet, circle, drag, send_to_friend, two_lines_to_belt }
 
 with test_tabs
 

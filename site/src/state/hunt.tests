@@ -1,9 +1,7 @@
 // Hunting for the plug and hiding the cord again leave the machine as it was wired.
 import test_tabs { BrowserTab, css, wait }
-import ../helpers {
-  belted_lines, blank_sheet, drag, drawn_gears, place_of, routes, save_picture, send_to_friend,
-  unplug, watch,
-}
+import ../helpers/reading { drawn_gears, place_of, routes, watch }
+import ../helpers/steps { belted_lines, blank_sheet, drag, save_picture, send_to_friend, unplug }
 
 with test_tabs
 

@@ -1,8 +1,11 @@
 // Fitting, switching and erasing belts on the page.
 import test_tabs { css, wait }
-import ../helpers {
-  belted_lines, blank_sheet, crossings, directions, drag, drawn_belts, drawn_gears, gear_count,
-  hold, message, point_at, turned_in_step, two_lines_to_belt, unplug, watch,
+import ../helpers/measuring { turned_in_step }
+import ../helpers/reading {
+  crossings, directions, drawn_belts, drawn_gears, gear_count, message, watch,
+}
+import ../helpers/steps {
+  belted_lines, blank_sheet, drag, hold, point_at, two_lines_to_belt, unplug,
 }
 
 with test_tabs

@@ -1,8 +1,10 @@
 // New on a link's page, which ends the visit.
 import test_tabs { BrowserTab, css, open_tab, role, wait }
-import ../helpers {
-  belted_lines, blank_sheet, choose_new, crossings, directions, drag, drawn_gears, gear_count,
-  is_asking, message, old_link, place_of, routes, two_lines_to_belt, unplug,
+import ../helpers/reading {
+  crossings, directions, drawn_gears, gear_count, is_asking, message, place_of, routes,
+}
+import ../helpers/steps {
+  belted_lines, blank_sheet, choose_new, drag, old_link, two_lines_to_belt, unplug,
 }
 
 with test_tabs

@@ -1,6 +1,6 @@
 // How belts are drawn.
 import test_tabs { css, open_tab, wait }
-import ../helpers { drawn_gears, transform_of, watch }
+import ../helpers/reading { drawn_gears, transform_of, watch }
 import ../rules/doodles { lines }
 import ../rules/invention { Invention }
 import ../rules/machine { Machine }

@@ -1,8 +1,10 @@
 // Where things land on the screen, in a wide window and in a tall one that turns the sheet.
 import test_tabs { BrowserTab, css, wait }
-import ../helpers {
-  belted_lines, blank_sheet, drag, drawn_gears, gear_count, hold, pictured_axles, pictured_gears,
-  pictured_size, point_at, save_picture, send_to_friend, teeth_turned, watch,
+import ../helpers/measuring { teeth_turned }
+import ../helpers/pictures { pictured_axles, pictured_gears, pictured_size }
+import ../helpers/reading { drawn_gears, gear_count, watch }
+import ../helpers/steps {
+  belted_lines, blank_sheet, drag, hold, point_at, save_picture, send_to_friend,
 }
 
 with test_tabs

@@ -1,6 +1,7 @@
 // When New asks before it replaces the sheet, and what each answer does.
 import test_tabs { BrowserTab, css, open_tab, role }
-import ../helpers { blank_sheet, choose_new, drag, gear_count, is_asking, place_of }
+import ../helpers/reading { gear_count, is_asking, place_of }
+import ../helpers/steps { blank_sheet, choose_new, drag }
 import ../rules/samples { Sample }
 
 with test_tabs

@@ -1,7 +1,8 @@
 // Where the parts of the page are, in windows of many sizes.
 import test_tabs { BoundingBox, BrowserTab, css, open_tab, role }
-import ../helpers {
-  blank_sheet, drag, draw_idle_loop, drawn_gears, old_link, open_on_device, send_to_friend, unplug,
+import ../helpers/reading { drawn_gears }
+import ../helpers/steps {
+  blank_sheet, drag, draw_idle_loop, old_link, open_on_device, send_to_friend, unplug,
 }
 
 with test_tabs

@@ -1,8 +1,8 @@
 // What the page shows and says when a line makes a loop.
 import test_tabs { BrowserTab, css }
-import ../helpers {
-  blank_sheet, contacts, drag, draw_idle_loop, drawn_gears, gear_count, message, unplug,
-}
+import ../helpers/measuring { contacts }
+import ../helpers/reading { drawn_gears, gear_count, message }
+import ../helpers/steps { blank_sheet, drag, draw_idle_loop, unplug }
 import ../rules/sheet { point }
 
 with test_tabs

@@ -1,0 +1,92 @@
+// What a person does on the page. Places are in the units of the sheet as it's seen.
+import test_tabs { BrowserTab, css, open_blank_tab }
+import ../rules/sheet
+import ./reading { place_of }
+
+// A link of six gears, from before links began with a count. Its cord is on the fourth.
+pub const old_link = "/#AX/1AAMH0Au4AAAaAAuaC7gB9BIBDyILuAH0FwAS1gu4AAAUARbMC7gB9BoAGmoLuAAAEAE="
+
+pub fn open_on_device(address: Str, browser: Str, has_touch: Bool) -> BrowserTab {
+  tab = open_blank_tab(browser: browser)
+  if has_touch { tab.add_touch_screen() }
+  tab.visit(address)
+  tab
+}
+
+pub fn blank_sheet(browser: Str = "tab", has_touch: Bool = false) -> BrowserTab {
+  tab = open_on_device("/", browser, has_touch)
+  tab.click("New")
+  tab.click("Blank sheet")
+  tab
+}
+
+pub fn choose_new(tab: BrowserTab, label: Str) {
+  tab.click("New")
+  tab.click(label)
+}
+
+pub fn point_at(tab: BrowserTab, place: (Int, Int)) {
+  tab.point_at(css("#sheet"), F64(place.0), F64(place.1))
+}
+
+// Presses at the first place, and drags through the others without letting go.
+pub fn hold(tab: BrowserTab, places: [(Int, Int)]) {
+  point_at(tab, places[0])
+  tab.pointer_down()
+  for place in places[1..] { point_at(tab, place) }
+}
+
+pub fn drag(tab: BrowserTab, places: [(Int, Int)]) {
+  hold(tab, places)
+  tab.pointer_up()
+}
+
+pub fn circle(x: Int, y: Int, radius: Int) -> List<(Int, Int)> {
+  List.filled_by(49, step => {
+    offset = sheet.polar(F64(radius), F64(step) * 7.5.to_radians())
+    (x + offset.x.round().to_int_clamped(), y + offset.y.round().to_int_clamped())
+  })
+}
+
+// Draws a loop that would have jammed, apart from the driven gear. That gives the longest message.
+pub fn draw_idle_loop(tab: BrowserTab) {
+  drag(tab, [(1500, 1500)])
+  drag(tab, [(5000, 4500), (6900, 4500), (5950, 2855), (5000, 4500)])
+}
+
+// An upper line of ten gears, whose first is wired, and a lower one of four. The Belt is chosen.
+pub fn two_lines_to_belt() -> BrowserTab {
+  tab = blank_sheet()
+  tab.set_frame_rate(10)
+  drag(tab, [(1500, 1500), (10500, 1500)])
+  drag(tab, [(2000, 5000), (5000, 5000)])
+  tab.click("Wire")
+  drag(tab, [(1500, 1500)])
+  tab.click("Belt")
+  tab
+}
+
+// The same, with a belt from the first gear to the third of the lower line.
+pub fn belted_lines() -> BrowserTab {
+  tab = two_lines_to_belt()
+  drag(tab, [(1500, 1500), (4072, 5000)])
+  tab
+}
+
+// The first click only brings the lens there, if it was far away.
+pub fn unplug(tab: BrowserTab, appliance: Str) {
+  for _ in 0..2 { drag(tab, [place_of(tab, ".{appliance} .outlet")]) }
+}
+
+pub fn save_picture(tab: BrowserTab) -> Text {
+  tab.click("Save picture")
+  tab.downloads().last()?.text() else panic("nothing was saved")
+}
+
+// Closes the maker's tab, and opens its link in another browser.
+pub fn send_to_friend(tab: BrowserTab, has_touch: Bool = false) -> BrowserTab {
+  tab.click("Share")
+  code = tab.value("Link").cut('#').1 else panic("the link has no machine")
+  tab.close()
+  open_on_device("/#{code}", "friend", has_touch)
+}
