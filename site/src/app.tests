@@ -2,9 +2,12 @@ import test_tabs { css, open_tab, wait }
 import ./helpers/measuring { clashes, teeth_turned }
 import ./helpers/pictures { pictured_belts, pictured_gears, pictured_parts }
 import ./helpers/reading {
-  crossings, directions, drawn_belts, drawn_gears, gear_count, place_of, watch,
+  crossings, directions, drawn_belts, drawn_gears, gear_count, place_of, tool_in_hand, watch,
 }
-import ./helpers/steps { belted_lines, blank_sheet, drag, hold, point_at, send_to_friend, unplug }
+import ./helpers/steps {
+  belted_lines, blank_sheet, choose_new, drag, find_plug, hold, link_of, point_at, save_picture,
+  send_to_friend, unplug, wire,
+}
 
 with test_tabs
 
@@ -93,7 +96,7 @@ test "a wrong plug changes nothing, and the right one stops the machine" {
   tab.click("Hunt")
   motor = place_of(tab, ".motor .appliance")
   expect drawn_gears(tab).any(gear => gear.place == motor)
-  for _ in 0..2 { drag(tab, [place_of(tab, ".kettle .outlet")]) }
+  unplug(tab, "kettle")
   expect tab.has_text(css(".message"), "That was the kettle.")
   wait(3s)
   running = drawn_gears(tab)
@@ -119,10 +122,8 @@ test "the saved picture has each gear in its place, turning at its own rate, and
   drag(tab, [(2000, 3000), (7000, 3000)])
   drag(tab, [(9000, 6000)])
   driver = each(0, 1)
-  tab.click("Wire")
-  drag(tab, [drawn_gears(tab)[driver].place])
-  tab.click("Save picture")
-  file = tab.downloads()[0].text()
+  wire(tab, drawn_gears(tab)[driver].place)
+  file = save_picture(tab)
   groups = pictured_parts(file)
   gears = drawn_gears(tab)
   expect groups.size == gears.size
@@ -147,10 +148,10 @@ test "a link shows a friend the same machine and plug, and leaves their own shee
   tab = blank_sheet()
   drag(tab, [(2000, 3000), (7000, 3000)])
   tab.click("Hunt")
-  tab.click("Share")
+  link = link_of(tab)
   friend = blank_sheet(browser: "friend")
   drag(friend, [(9000, 6000)])
-  friend.visit("/#{tab.value("Link").cut('#').1 else ""}")
+  friend.visit(link)
   expect gear_count(friend) == gear_count(tab)
   friend.click("Hunt")
   expect place_of(friend, ".motor .outlet") == place_of(tab, ".motor .outlet")
@@ -164,7 +165,7 @@ test "a friend can only turn and hunt, isn't shown the cord, and saves nothing" 
   set_time_limit(120s)
   tab = blank_sheet()
   drag(tab, [(2000, 3000), (4000, 3000)])
-  tab.click("Share")
+  link = link_of(tab)
 
   // They arrive with the tool that shows the cord, and with changes of their own to undo.
   friend = blank_sheet(browser: "friend")
@@ -176,18 +177,16 @@ test "a friend can only turn and hunt, isn't shown the cord, and saves nothing" 
   expect own_buttons.all(label => friend.is_visible(label))
   saved = friend.stored_keys(:local).map(key => friend.stored(:local, key))
 
-  friend.visit("/#{tab.value("Link").cut('#').1 else ""}")
+  friend.visit(link)
   expect friend.texts(css(".tools button")) == ["Turn", "Hunt"]
-  expect friend.texts(css(".tools [aria-pressed=true]")) == ["Turn"]
+  expect tool_in_hand(friend) == ["Turn"]
   expect friend.count(css(".wiring")) == 0
     and not own_buttons.any(label => friend.is_visible(label))
   drag(friend, [(6000, 5000), (9000, 5000)])
   friend.press("ctrl+z")
   expect drawn_gears(friend).map(gear => gear.place) == drawn_gears(tab).map(gear => gear.place)
 
-  friend.click("Hunt")
-  drag(friend, [place_of(friend, ".motor .outlet")])
-  drag(friend, [place_of(friend, ".motor .outlet")])
+  find_plug(friend)
   friend.click("Hide it again")
   expect saved.size > 0
   expect friend.stored_keys(:local).map(key => friend.stored(:local, key)) == saved
@@ -211,8 +210,7 @@ test "the first screen has a machine, and the caption counts it" {
   gears = drawn_gears(tab)
   expect gears.size > 20
   expect tab.has_text(css(".caption"), " {gears.size} gears, {gears.sum(gear => gear.teeth)} teeth")
-  tab.click("New")
-  tab.click("Blank sheet")
+  choose_new(tab, "Blank sheet")
   expect tab.has_text(css(".caption"), " 0 gears, 0 teeth")
   tab.click("Undo")
   expect gear_count(tab) == gears.size
@@ -223,8 +221,7 @@ test "erasing a gear cuts off the ones beyond it, until that's undone" {
   tab = blank_sheet()
   drag(tab, [(2000, 3000), (9000, 3000)])
   gears = drawn_gears(tab)
-  tab.click("Wire")
-  drag(tab, [gears[0].place])
+  wire(tab, gears[0].place)
   expect place_of(tab, ".motor .appliance") == gears[0].place
   tab.click("Erase")
   drag(tab, [(gears[2].place.0, 1000), (gears[2].place.0, 5000)])
@@ -248,10 +245,9 @@ test "the keys draw a line, and Escape abandons one" {
 
 test "a link that has lost its end is damaged, and isn't a smaller machine" {
   tab = open_tab("/")
-  tab.click("Share")
-  code = tab.value("Link").cut('#').1 else ""
+  link = link_of(tab)
   friend = blank_sheet(browser: "friend")
-  friend.visit("/#{code.first_bytes(code.size - 33)}")
+  friend.visit(link.first_bytes(link.size - 33))
   expect gear_count(friend) == 0
   expect friend.is_visible("That link is damaged, so here's your own sheet.")
 }
@@ -276,13 +272,11 @@ test "a crossed belt outlasts wiring and a reload, is in the picture, and runs f
   set_time_limit(240s)
   tab = belted_lines()
   drag(tab, [(1500, 1500), (4072, 5000)])
-  tab.click("Wire")
-  for place in [(2000, 5000), (1500, 1500)] { drag(tab, [place]) }
+  for place in [(2000, 5000), (1500, 1500)] { wire(tab, place) }
   tab.reload()
   expect crossings(tab) == [true]
 
-  tab.click("Save picture")
-  file = tab.downloads()[0].text()
+  file = save_picture(tab)
   groups = pictured_parts(file)
   expect groups[0].contains(`to="360" dur="10400ms"`)
     and groups[12].contains(`to="-360" dur="6400ms"`)
@@ -294,8 +288,7 @@ test "a crossed belt outlasts wiring and a reload, is in the picture, and runs f
   wait(1s)
   expect crossings(friend) == [true] and directions(friend) == "+-+-+-+-+-" + "-+-+"
   expect friend.texts(css(".tools button")) == ["Turn", "Hunt"]
-  friend.click("Hunt")
-  unplug(friend, "motor")
+  find_plug(friend)
   wait(3s)
   expect directions(friend) == "0".repeat(14)
   friend.click("Hide it again")

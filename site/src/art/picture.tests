@@ -1,3 +1,4 @@
+import ../helpers/machines { belted_pairs }
 import ../helpers/measuring { contacts, expect_belts_in_step, turned_in_step }
 import ../helpers/pictures { between, pictured_belts, pictured_gears, pictured_parts }
 import ../rules/cords
@@ -47,18 +48,7 @@ test "the picture's one cord comes out from under the paper at a fixed place, wh
 }
 
 test "the picture's belts travel with their pulleys, and whatever nothing drives is pale and still" {
-  var machine = Machine()
-  for place in [(2000, 2000), (7000, 3000), (3000, 6000), (9000, 5000)] {
-    machine = pack(machine, lines([place, (place.0 + 1100, place.1)])).machine
-  }
-
-  wheels = machine.gears.map(gear => gear.wheel)
-  expect wheels.size == 8
-  (from, to) = each((0, 3), (3, 0))
-  machine = machine
-    .plus_belt(Belt { from: wheels[from], to: wheels[to], is_crossed: each(false, true) })
-    .plus_belt(Belt { from: wheels[7], to: wheels[4] })
-  file = svg(Invention(machine, 7, driver: each(0, 1, 2)), each(false, true))
+  file = svg(Invention(belted_pairs(), 7, driver: each(0, 1, 2)), each(false, true))
   expect pictured_belts(file, 0).size == 2
 
   // That's when the stitches have gone once round, and their animation starts again.

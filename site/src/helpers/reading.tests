@@ -7,6 +7,16 @@ pub fn message(tab: BrowserTab) -> List<Text> { tab.texts(css(".message p")) }
 
 pub fn is_asking(tab: BrowserTab) -> Bool { tab.is_visible("Replace your drawing?") }
 
+pub fn tool_names(tab: BrowserTab) -> Text { tab.texts(css(".tools button")).join(" ") }
+
+pub fn tool_in_hand(tab: BrowserTab) -> List<Text> { tab.texts(css(".tools [aria-pressed=true]")) }
+
+// What shows, the address, the saved sheet and the motor's cord, which needs Wire or Hunt in hand.
+pub fn snapshot(tab: BrowserTab) -> (Text, Text, Text?, Text?) {
+  cord = tab.attribute(css(".motor > .cord"), "d")
+  (tab.screen(), tab.address(), tab.stored(:local, "invention"), cord)
+}
+
 // How the four cords lie, while Hunt is chosen.
 pub fn routes(tab: BrowserTab) -> List<Text?> {
   ["motor", "lamp", "kettle", "radio"].map(
@@ -40,6 +50,11 @@ pub fn drawn_gears(tab: BrowserTab) -> List<DrawnGear> {
       degrees: transform_of(tab, "{selector} > path")[0],
     }
   })
+}
+
+// The place and the tooth count of each gear.
+pub fn wheels(tab: BrowserTab) -> List<((Int, Int), Int)> {
+  drawn_gears(tab).map(gear => (gear.place, gear.teeth))
 }
 
 pub fn drawn_belts(tab: BrowserTab) -> List<DrawnBelt> {

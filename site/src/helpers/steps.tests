@@ -1,6 +1,7 @@
 // What a person does on the page. Places are in the units of the sheet as it's seen.
 import test_tabs { BrowserTab, css, open_blank_tab }
 import ../rules/sheet
+import ./machines { long_line, short_line }
 import ./reading { place_of }
 
 // A link of six gears, from before links began with a count. Its cord is on the fourth.
@@ -15,8 +16,7 @@ pub fn open_on_device(address: Str, browser: Str, has_touch: Bool) -> BrowserTab
 
 pub fn blank_sheet(browser: Str = "tab", has_touch: Bool = false) -> BrowserTab {
   tab = open_on_device("/", browser, has_touch)
-  tab.click("New")
-  tab.click("Blank sheet")
+  choose_new(tab, "Blank sheet")
   tab
 }
 
@@ -48,27 +48,37 @@ pub fn circle(x: Int, y: Int, radius: Int) -> List<(Int, Int)> {
   })
 }
 
+pub fn wire(tab: BrowserTab, place: (Int, Int)) {
+  tab.click("Wire")
+  drag(tab, [place])
+}
+
+// Chooses Wire, to see which gear has the cord.
+pub fn wired_place(tab: BrowserTab) -> (Int, Int) {
+  tab.click("Wire")
+  place_of(tab, ".motor .appliance")
+}
+
 // Draws a loop that would have jammed, apart from the driven gear. That gives the longest message.
 pub fn draw_idle_loop(tab: BrowserTab) {
   drag(tab, [(1500, 1500)])
   drag(tab, [(5000, 4500), (6900, 4500), (5950, 2855), (5000, 4500)])
 }
 
-// An upper line of ten gears, whose first is wired, and a lower one of four. The Belt is chosen.
-pub fn two_lines_to_belt() -> BrowserTab {
+// The long line and the short one, with Wire in hand and the cord on the gear at `wired`.
+pub fn two_lines(wired: (Int, Int) = (1500, 1500)) -> BrowserTab {
   tab = blank_sheet()
   tab.set_frame_rate(10)
-  drag(tab, [(1500, 1500), (10500, 1500)])
-  drag(tab, [(2000, 5000), (5000, 5000)])
-  tab.click("Wire")
-  drag(tab, [(1500, 1500)])
-  tab.click("Belt")
+  drag(tab, long_line)
+  drag(tab, short_line)
+  wire(tab, wired)
   tab
 }
 
-// The same, with a belt from the first gear to the third of the lower line.
+// The same, with Belt in hand and a belt from the first gear to the third of the short line.
 pub fn belted_lines() -> BrowserTab {
-  tab = two_lines_to_belt()
+  tab = two_lines()
+  tab.click("Belt")
   drag(tab, [(1500, 1500), (4072, 5000)])
   tab
 }
@@ -78,15 +88,27 @@ pub fn unplug(tab: BrowserTab, appliance: Str) {
   for _ in 0..2 { drag(tab, [place_of(tab, ".{appliance} .outlet")]) }
 }
 
+pub fn find_plug(tab: BrowserTab) {
+  tab.click("Hunt")
+  unplug(tab, "motor")
+}
+
 pub fn save_picture(tab: BrowserTab) -> Text {
   tab.click("Save picture")
   tab.downloads().last()?.text() else panic("nothing was saved")
 }
 
-// Closes the maker's tab, and opens its link in another browser.
-pub fn send_to_friend(tab: BrowserTab, has_touch: Bool = false) -> BrowserTab {
+// The address in Share's box, from its path on.
+pub fn link_of(tab: BrowserTab) -> Text {
   tab.click("Share")
   code = tab.value("Link").cut('#').1 else panic("the link has no machine")
+  tab.click("Close")
+  "/#{code}"
+}
+
+// Closes the maker's tab, and opens its link in another browser.
+pub fn send_to_friend(tab: BrowserTab, has_touch: Bool = false) -> BrowserTab {
+  link = link_of(tab)
   tab.close()
-  open_on_device("/#{code}", "friend", has_touch)
+  open_on_device(link, "friend", has_touch)
 }

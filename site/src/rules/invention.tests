@@ -1,3 +1,4 @@
+import ../helpers/machines { two_trains }
 import ./belt { Belt }
 import ./cords
 import ./doodles { lines }
@@ -25,11 +26,7 @@ test "hiding the cord again keeps it on any gear of any train, and lays every co
   }
 }
 
-// An upper line of ten gears and a lower one of four, with the cord on one of them.
-fn two_lines(seed: u16, driver: Size) -> Invention {
-  upper = pack(Machine(), lines([(1500, 1500), (10500, 1500)])).machine
-  Invention(pack(upper, lines([(2000, 5000), (5000, 5000)])).machine, seed, driver: driver)
-}
+fn wired_to(driver: Size, seed: u16) -> Invention { Invention(two_trains(), seed, driver: driver) }
 
 // Which way each gear that's left turns, once those with these numbers have been erased.
 fn after_erasing(invention: Invention, doomed: [Size]) -> Text {
@@ -50,20 +47,20 @@ fn after_erasing(invention: Invention, doomed: [Size]) -> Text {
 test "the cord goes to the largest piece that needn't reverse, or else the largest that's left" (
   seed: u16,
 ) {
-  expect after_erasing(two_lines(seed, 0), [0]) == "-+-+-+-+-" + "0000"
-  expect after_erasing(two_lines(seed, 2), [2]) == "00-+-+-+-" + "0000"
-  expect after_erasing(two_lines(seed, 7), [7]) == "-+-+-+-00" + "0000"
-  expect after_erasing(two_lines(seed, 10), [10]) == "0000000000" + "-+-"
+  expect after_erasing(wired_to(0, seed), [0]) == "-+-+-+-+-" + "0000"
+  expect after_erasing(wired_to(2, seed), [2]) == "00-+-+-+-" + "0000"
+  expect after_erasing(wired_to(7, seed), [7]) == "-+-+-+-00" + "0000"
+  expect after_erasing(wired_to(10, seed), [10]) == "0000000000" + "-+-"
 
   // Of the lower line, only a gear that turned against the cord's is left.
-  expect after_erasing(two_lines(seed, 10), [10, 11, 12]) == "0000000000" + "+"
+  expect after_erasing(wired_to(10, seed), [10, 11, 12]) == "0000000000" + "+"
 
   // The whole of the lower line goes, and the upper one is cut.
-  expect after_erasing(two_lines(seed, 10), [2, 10, 11, 12, 13]) is "00+-+-+-+" | "00-+-+-+-"
+  expect after_erasing(wired_to(10, seed), [2, 10, 11, 12, 13]) is "00+-+-+-+" | "00-+-+-+-"
 }
 
 test "a lone gear that needn't reverse gets the cord before a belted pair that would" (seed: u16) {
-  apart = two_lines(seed, 0).machine
+  apart = two_trains()
   machine = apart.plus_belt(Belt { from: apart.gears[1].wheel, to: apart.gears[11].wheel })
   invention = Invention(machine, seed, driver: 0)
 

@@ -1,5 +1,6 @@
 import math
 import random
+import ../helpers/machines { two_trains }
 import ./belt { Belt }
 import ./doodles { circle, curve, lines }
 
@@ -398,11 +399,8 @@ test "without belts, strokes give the very gears and news that they always have"
   expect sum == 979_667_406
 }
 
-const upper = lines([(1500, 1500), (10500, 1500)])
-const lower = lines([(2000, 5000), (5000, 5000)])
-
-fn belted_lines(is_crossed: Bool) -> Machine {
-  apart = drawn([upper, lower]).machine
+fn belted_trains(is_crossed: Bool) -> Machine {
+  apart = two_trains()
   apart.plus_belt(Belt { from: apart.gears[0].wheel, to: apart.gears[12].wheel, is_crossed })
 }
 
@@ -413,7 +411,7 @@ fn with_first(machine: Machine) -> List<Bool> {
 
 test "a line meshes with two that are belted, by a count that suits the belt" {
   is_crossed = each(false, true)
-  before = belted_lines(is_crossed)
+  before = belted_trains(is_crossed)
   packed = pack(before, lines([(4910, 5000), (5400, 1500)]))
   after = packed.machine
   expect after.belts == before.belts and with_first(after)[..14] == with_first(before)
@@ -423,7 +421,7 @@ test "a line meshes with two that are belted, by a count that suits the belt" {
 
 test "wherever a line goes between two that are belted, it meshes with both" {
   set_time_limit(120s)
-  before = belted_lines(each(false, true))
+  before = belted_trains(each(false, true))
   for top in 1500..10500 by 450 {
     for bottom in 2000..5000 by 300 {
       joining = lines([(top, 1500), (bottom, 5000)])

@@ -1,8 +1,9 @@
 // Reads the angles of moving gears back from the page.
 import test_tabs { BrowserTab, css, open_blank_tab, wait }
+import ../helpers/machines { long_line }
 import ../helpers/measuring { DrawnGear, contacts, turned_in_step }
-import ../helpers/reading { directions, drawn_gears, message, place_of, watch }
-import ../helpers/steps { blank_sheet, circle, drag, send_to_friend, two_lines_to_belt }
+import ../helpers/reading { directions, drawn_gears, message, watch }
+import ../helpers/steps { blank_sheet, circle, drag, send_to_friend, two_lines, wire, wired_place }
 
 with test_tabs
 
@@ -66,8 +67,7 @@ test "a train that's cut in two doesn't jump, its far end stops, and an undo tak
   tab = blank_sheet()
   tab.set_frame_rate(20)
   drag(tab, [(2000, 3000), (9000, 3000)])
-  tab.click("Wire")
-  drag(tab, [(2000, 3000)])
+  wire(tab, (2000, 3000))
   tab.click("Erase")
   wait(1s)
   whole = drawn_gears(tab)
@@ -119,23 +119,11 @@ test "the page opens paused for someone who asks for less motion" {
   expect tab.attribute(first, "transform") != angle
 }
 
-const long_line = [(1500, 1500), (10500, 1500)]
-
-fn wire(tab: BrowserTab, place: (Int, Int)) {
-  tab.click("Wire")
-  drag(tab, [place])
-}
-
 // Rubs through these places, and waits until any coasting is over.
 fn erase(tab: BrowserTab, places: [(Int, Int)]) {
   tab.click("Erase")
   drag(tab, places)
   wait(4s)
-}
-
-fn wired_place(tab: BrowserTab) -> (Int, Int) {
-  tab.click("Wire")
-  place_of(tab, ".motor .appliance")
 }
 
 test "erasing the wired end of a line reverses nothing, even after a reload or from a link" {
@@ -180,8 +168,7 @@ test "erasing a wired gear in mid-line leaves the larger piece turning as it was
 
 test "the cord stays with the smaller of two parts, until all of that is erased" {
   set_time_limit(240s)
-  tab = two_lines_to_belt()
-  wire(tab, (2000, 5000))
+  tab = two_lines(wired: (2000, 5000))
   erase(tab, [(2000, 5000)])
   expect directions(tab) == "0000000000" + "-+-" and wired_place(tab) == (4072, 5000)
   tab.click("Undo")

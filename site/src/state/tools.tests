@@ -4,9 +4,7 @@ import ../helpers/measuring { turned_in_step }
 import ../helpers/reading {
   crossings, directions, drawn_belts, drawn_gears, gear_count, message, watch,
 }
-import ../helpers/steps {
-  belted_lines, blank_sheet, drag, hold, point_at, two_lines_to_belt, unplug,
-}
+import ../helpers/steps { belted_lines, blank_sheet, drag, find_plug, hold, point_at, two_lines }
 
 with test_tabs
 
@@ -53,9 +51,7 @@ test "a second drag crosses the belt, and each change is one step of Undo" {
 
 test "the cord's gear never falters as a belt changes, though the far side is older" {
   set_time_limit(120s)
-  tab = two_lines_to_belt()
-  tab.click("Wire")
-  drag(tab, [(4910, 5000)])
+  tab = two_lines(wired: (4910, 5000))
   tab.click("Belt")
   wait(4s)
   ends = each([(4072, 5000), (1500, 1500)], [(1500, 1500), (4072, 5000)])
@@ -129,7 +125,8 @@ test "a drag changes nothing unless it's between two gears that aren't meshed" {
 
 test "the belt follows the keys, Escape abandons it, and Space fits it" {
   set_time_limit(120s)
-  tab = two_lines_to_belt()
+  tab = two_lines()
+  tab.click("Belt")
   tab.focus(css("#sheet"))
   tab.press("space")
   for _ in 0..10 { tab.press("down") }
@@ -165,8 +162,7 @@ test "a 41st belt is refused" {
 test "a refusal is told even while the plug is out" {
   set_time_limit(120s)
   tab = belted_lines()
-  tab.click("Hunt")
-  unplug(tab, "motor")
+  find_plug(tab)
   tab.click("Belt")
   drag(tab, [(1500, 1500), (2470, 1500)])
   expect message(tab) == ["Those two are meshed already."] and tab.is_visible("Hide it again")

@@ -1,10 +1,12 @@
 // New on a link's page, which ends the visit.
 import test_tabs { BrowserTab, css, open_tab, role, wait }
 import ../helpers/reading {
-  crossings, directions, drawn_gears, gear_count, is_asking, message, place_of, routes,
+  crossings, directions, gear_count, is_asking, message, routes, snapshot, tool_in_hand, tool_names,
+  wheels,
 }
 import ../helpers/steps {
-  belted_lines, blank_sheet, choose_new, drag, old_link, two_lines_to_belt, unplug,
+  belted_lines, blank_sheet, choose_new, drag, find_plug, link_of, old_link, two_lines, unplug,
+  wired_place,
 }
 
 with test_tabs
@@ -20,8 +22,6 @@ const usual_choices: List<Text> = [
   "Everlasting heart",
 ]
 
-fn tool_names(tab: BrowserTab) -> Text { tab.texts(css(".tools button")).join(" ") }
-
 fn choices(tab: BrowserTab) -> List<Text> {
   tab.click("New")
   labels = tab.texts(role(:menuitem))
@@ -30,7 +30,7 @@ fn choices(tab: BrowserTab) -> List<Text> {
 }
 
 fn expect_visit_is_over(tab: BrowserTab) {
-  expect tool_names(tab) == six_tools and tab.texts(css(".tools [aria-pressed=true]")) == ["Draw"]
+  expect tool_names(tab) == six_tools and tool_in_hand(tab) == ["Draw"]
   expect ["Undo", "Redo", "Share"].all(label => tab.is_visible(label))
   expect tab.address() == "/" and not is_asking(tab)
 }
@@ -41,11 +41,6 @@ fn visit_with_a_drawing() -> BrowserTab {
   for place in [(9000, 6000), (3000, 6000)] { drag(tab, [place]) }
   tab.visit(old_link)
   tab
-}
-
-fn all_of_the_visit(tab: BrowserTab) -> (Text, Text, Text?, Text?) {
-  cord = tab.attribute(css(".x-ray .motor > .cord"), "d")
-  (tab.screen(), tab.address(), tab.stored(:local, "invention"), cord)
 }
 
 test "in a new browser a sample ends the visit, and Undo shows the snail" {
@@ -62,10 +57,10 @@ test "opening New and closing it changes nothing of a visit" {
   tab = open_tab(old_link)
   tab.click("Hunt")
   unplug(tab, "lamp")
-  before = all_of_the_visit(tab)
+  before = snapshot(tab)
   offered = choices(tab)
   expect offered[0] == a_copy and offered[1..] == usual_choices
-  expect all_of_the_visit(tab) == before and tab.count(css(".pulled")) == 1
+  expect snapshot(tab) == before and tab.count(css(".pulled")) == 1
   expect tool_names(tab) == "Turn Hunt" and tab.address() == old_link
 }
 
@@ -74,13 +69,13 @@ test "every choice asks about the drawing that a link hides, and a no leaves the
   tab = visit_with_a_drawing()
   tab.click("Hunt")
   unplug(tab, "lamp")
-  before = all_of_the_visit(tab)
+  before = snapshot(tab)
   for label in choices(tab) {
     for key in ["enter", "escape"] {
       choose_new(tab, label)
       expect is_asking(tab) and tab.has_text(role(:dialog), "yours has a drawing on it.")
       tab.press(key)
-      expect not is_asking(tab) and all_of_the_visit(tab) == before
+      expect not is_asking(tab) and snapshot(tab) == before
     }
   }
 
@@ -92,8 +87,7 @@ test "after a yes, Undo goes back to the friend's own sheet, and to no part of t
   set_time_limit(120s)
   tab = visit_with_a_drawing()
   drawing = tab.stored(:local, "invention")
-  tab.click("Hunt")
-  unplug(tab, "motor")
+  find_plug(tab)
   tab.click("Hide it again")
   choose_new(tab, "Blank sheet")
   tab.click("Replace")
@@ -162,13 +156,6 @@ test "a saved sheet that can't be read is told of when a visit ends, and is kept
   expect gear_count(tab) == 48
 }
 
-fn link_of(tab: BrowserTab) -> Text {
-  tab.click("Share")
-  code = tab.value("Link").cut('#').1 else panic("the link has no machine")
-  tab.click("Close")
-  "/#{code}"
-}
-
 // Closes the maker's tab, and opens its link in another browser, whose sheet is blank.
 fn visit_from_blank(maker: BrowserTab) -> BrowserTab {
   link = link_of(maker)
@@ -185,10 +172,6 @@ fn visit_crossed_belt() -> BrowserTab {
   visit_from_blank(maker)
 }
 
-fn wheels(tab: BrowserTab) -> List<((Int, Int), Int)> {
-  drawn_gears(tab).map(gear => (gear.place, gear.teeth))
-}
-
 const upper_ten = "+-+-+-+-+-"
 
 test "a copy has the link's gears, belt and cord, and outlasts a reload" {
@@ -201,8 +184,7 @@ test "a copy has the link's gears, belt and cord, and outlasts a reload" {
     wait(1s)
     expect original.size == 14 and wheels(tab) == original and crossings(tab) == [true]
     expect tab.count(css(".idle")) == 0 and directions(tab) == upper_ten + "-+-+"
-    tab.click("Wire")
-    expect place_of(tab, ".motor .appliance") == (1500, 1500)
+    expect wired_place(tab) == (1500, 1500)
     tab.reload()
     expect_visit_is_over(tab)
   }
@@ -260,7 +242,7 @@ test "a copy of a machine that has stopped runs again, with four new cords plugg
 
 test "a copy's still parts stay still" {
   set_time_limit(240s)
-  tab = visit_from_blank(two_lines_to_belt())
+  tab = visit_from_blank(two_lines())
   choose_new(tab, a_copy)
   expect tab.count(css(".gear.idle")) == 4 and tab.count(css(".gear.idle:nth-child(n+11)")) == 4
   expect message(tab)
@@ -279,8 +261,7 @@ test "an old link can be copied over a drawing after a yes, and other tabs get t
   tab.click("Replace")
   expect_visit_is_over(tab)
   expect original.size == 6 and wheels(tab) == original and wheels(other) == original
-  tab.click("Wire")
-  expect place_of(tab, ".motor .appliance") == original[3].0
+  expect wired_place(tab) == original[3].0
 
   // The copy is now the friend's own drawing.
   choose_new(tab, "Blank sheet")

@@ -1,7 +1,8 @@
 // When New asks before it replaces the sheet, and what each answer does.
-import test_tabs { BrowserTab, css, open_tab, role }
-import ../helpers/reading { gear_count, is_asking, place_of }
-import ../helpers/steps { blank_sheet, choose_new, drag }
+import test_tabs { css, open_tab, role }
+import ../helpers/machines { long_line }
+import ../helpers/reading { gear_count, is_asking, place_of, snapshot, tool_in_hand }
+import ../helpers/steps { blank_sheet, choose_new, drag, link_of, wire }
 import ../rules/samples { Sample }
 
 with test_tabs
@@ -9,7 +10,7 @@ with test_tabs
 test "New asks before it replaces a drawing, which Escape keeps and Undo brings back" {
   set_time_limit(120s)
   tab = blank_sheet()
-  drag(tab, [(1500, 1500), (10500, 1500)])
+  drag(tab, long_line)
   tab.reload()
   choose_new(tab, "Blank sheet")
   expect gear_count(tab) == 10 and is_asking(tab)
@@ -58,8 +59,7 @@ test "a sample with a gear erased is the maker's own, until it's whole again" {
   expect gear_count(tab) == whole
 
   // Another wiring leaves it with a sample's gears.
-  tab.click("Wire")
-  drag(tab, [place_of(tab, ".gear:first-child")])
+  wire(tab, place_of(tab, ".gear:first-child"))
   choose_new(tab, "Blank sheet")
   expect not is_asking(tab) and gear_count(tab) == 0
 }
@@ -72,14 +72,14 @@ test "every choice asks, and a no leaves the sheet, the cord, the tool, Undo and
   drag(tab, [(8000, 2000)])
   tab.click("Undo")
   tab.click("Wire")
-  before = all_that_is_kept(tab)
+  before = snapshot(tab)
   for sample in Sample.all {
     for key in ["enter", "escape"] {
       choose_new(tab, sample.label)
       tab.press("ctrl+z")
       expect is_asking(tab)
       tab.press(key)
-      expect not is_asking(tab) and all_that_is_kept(tab) == before
+      expect not is_asking(tab) and snapshot(tab) == before
     }
   }
 
@@ -94,10 +94,6 @@ test "every choice asks, and a no leaves the sheet, the cord, the tool, Undo and
   expect gear_count(tab) == Sample.snail.machine().gears.size and tab.is_disabled("Undo")
 }
 
-fn all_that_is_kept(tab: BrowserTab) -> (Text, Text?, Text?) {
-  (tab.screen(), tab.stored(:local, "invention"), tab.attribute(css(".motor > .cord"), "d"))
-}
-
 test "New asks about a drawing from another tab, and Replace gives both tabs the chosen sample" {
   set_time_limit(120s)
   (tab, other) = (blank_sheet(), blank_sheet())
@@ -108,20 +104,18 @@ test "New asks about a drawing from another tab, and Replace gives both tabs the
   tab.click("Replace")
   expect gear_count(tab) == Sample.heart.machine().gears.size
     and gear_count(other) == gear_count(tab)
-  expect tab.texts(css(".tools [aria-pressed=true]")) == ["Draw"]
+  expect tool_in_hand(tab) == ["Draw"]
 }
 
 test "the question goes unanswered if a friend's link is opened meanwhile" {
   set_time_limit(120s)
   tab = blank_sheet()
   drag(tab, [(2000, 2000)])
-  tab.click("Share")
-  link = tab.value("Link").cut('#').1 else ""
-  tab.click("Close")
+  link = link_of(tab)
   drag(tab, [(5000, 2000)])
   choose_new(tab, "Blank sheet")
   expect is_asking(tab)
-  tab.visit("/#{link}")
+  tab.visit(link)
   expect not is_asking(tab) and gear_count(tab) == 1
   tab.click("Draw your own")
   expect not is_asking(tab) and gear_count(tab) == 2

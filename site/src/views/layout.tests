@@ -1,8 +1,8 @@
 // Where the parts of the page are, in windows of many sizes.
 import test_tabs { BoundingBox, BrowserTab, css, open_tab, role }
-import ../helpers/reading { drawn_gears }
+import ../helpers/reading { drawn_gears, tool_names }
 import ../helpers/steps {
-  blank_sheet, drag, draw_idle_loop, old_link, open_on_device, send_to_friend, unplug,
+  blank_sheet, drag, draw_idle_loop, find_plug, old_link, open_on_device, send_to_friend,
 }
 
 with test_tabs
@@ -81,8 +81,7 @@ test "in any window, every part shows whole and none covers another, for the mak
   draw_idle_loop(maker)
   tab = if is_friend { send_to_friend(maker, has_touch: has_touch) } else { maker }
   if is_solved {
-    tab.click("Hunt")
-    unplug(tab, "motor")
+    find_plug(tab)
     expect tab.is_visible("Hide it again")
   }
 
@@ -93,8 +92,7 @@ test "every part still shows whole when a gap is told of while the plug is out" 
   set_time_limit(240s)
   tab = blank_sheet(has_touch: each(false, true))
   drag(tab, [(10000, 2000), (1500, 2000), (1500, 3200), (10000, 3200)])
-  tab.click("Hunt")
-  unplug(tab, "motor")
+  find_plug(tab)
   tab.click("Draw")
   drag(tab, [(5000, 2000), (5000, 3200)])
   expect tab.has_text(css(".message"), "so there's a gap.")
@@ -119,8 +117,7 @@ fn expect_all_to_show_whole(tab: BrowserTab, is_friend: Bool, is_solved: Bool) {
     expect tab.bounding_boxes(css("#sheet, .caption")).all(part => is_inside(part, desk))
     expect not box_of(tab, ".message p").overlaps(shrunk(desk))
     expect not tab.overflows_horizontally(css("html, footer button, .message p"))
-    expect tab.texts(css(".tools button")).join(" ")
-      == if is_friend { "Turn Hunt" } else { "Draw Belt Erase Wire Turn Hunt" }
+    expect tool_names(tab) == if is_friend { "Turn Hunt" } else { "Draw Belt Erase Wire Turn Hunt" }
   }
 }
 
@@ -132,8 +129,7 @@ test "the sheet stays put when the message and the caption change" {
   sheet = box_of(tab, "#sheet")
   draw_idle_loop(tab)
   expect tab.has_text(css(".message"), "even number. 7 gears") and box_of(tab, "#sheet") == sheet
-  tab.click("Hunt")
-  unplug(tab, "motor")
+  find_plug(tab)
   expect tab.is_visible("Hide it again") and box_of(tab, "#sheet") == sheet
 }
 

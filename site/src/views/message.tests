@@ -2,7 +2,7 @@
 import test_tabs { BrowserTab, css }
 import ../helpers/measuring { contacts }
 import ../helpers/reading { drawn_gears, gear_count, message }
-import ../helpers/steps { blank_sheet, drag, draw_idle_loop, unplug }
+import ../helpers/steps { blank_sheet, drag, draw_idle_loop, find_plug }
 import ../rules/sheet { point }
 
 with test_tabs
@@ -110,11 +110,6 @@ fn hairpin() -> BrowserTab {
   tab.set_frame_rate(4)
   drag(tab, [(10000, 2000), (1500, 2000), (1500, 3200), (10000, 3200)])
   tab
-}
-
-fn find_plug(tab: BrowserTab) {
-  tab.click("Hunt")
-  unplug(tab, "motor")
 }
 
 fn is_plug_out(tab: BrowserTab) -> Bool {
