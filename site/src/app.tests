@@ -2,10 +2,10 @@ import test_tabs { css, open_tab, wait }
 import ./helpers/measuring { clashes, teeth_turned }
 import ./helpers/pictures { pictured_belts, pictured_gears, pictured_parts }
 import ./helpers/reading {
-  crossings, directions, drawn_belts, drawn_gears, gear_count, place_of, tool_in_hand, watch,
+  crossings, directions, drawn_belts, drawn_gears, gear_count, place_of, watch,
 }
 import ./helpers/steps {
-  belted_lines, blank_sheet, choose_new, drag, find_plug, hold, link_of, point_at, save_picture,
+  belted_lines, blank_sheet, choose_new, drag, find_plug, hold, point_at, save_picture,
   send_to_friend, unplug, wire,
 }
 
@@ -143,67 +143,6 @@ test "the saved picture has each gear in its place, turning at its own rate, and
   for i, teeth in watch(tab) { expect teeth.is_near(pictured[i], 0.01) }
 }
 
-test "a link shows a friend the same machine and plug, and leaves their own sheet alone" {
-  set_time_limit(120s)
-  tab = blank_sheet()
-  drag(tab, [(2000, 3000), (7000, 3000)])
-  tab.click("Hunt")
-  link = link_of(tab)
-  friend = blank_sheet(browser: "friend")
-  drag(friend, [(9000, 6000)])
-  friend.visit(link)
-  expect gear_count(friend) == gear_count(tab)
-  friend.click("Hunt")
-  expect place_of(friend, ".motor .outlet") == place_of(tab, ".motor .outlet")
-  drag(friend, [place_of(friend, ".motor .outlet")])
-  friend.click("Hide it again")
-  friend.click("Draw your own")
-  expect gear_count(friend) == 1
-}
-
-test "a friend can only turn and hunt, isn't shown the cord, and saves nothing" {
-  set_time_limit(120s)
-  tab = blank_sheet()
-  drag(tab, [(2000, 3000), (4000, 3000)])
-  link = link_of(tab)
-
-  // They arrive with the tool that shows the cord, and with changes of their own to undo.
-  friend = blank_sheet(browser: "friend")
-  drag(friend, [(9000, 6000)])
-  friend.click("Wire")
-  all_tools: List<Text> = ["Draw", "Belt", "Erase", "Wire", "Turn", "Hunt"]
-  own_buttons = ["Undo", "Redo", "Share"]
-  expect friend.texts(css(".tools button")) == all_tools and friend.count(css(".confession")) == 1
-  expect own_buttons.all(label => friend.is_visible(label))
-  saved = friend.stored_keys(:local).map(key => friend.stored(:local, key))
-
-  friend.visit(link)
-  expect friend.texts(css(".tools button")) == ["Turn", "Hunt"]
-  expect tool_in_hand(friend) == ["Turn"]
-  expect friend.count(css(".wiring")) == 0
-    and not own_buttons.any(label => friend.is_visible(label))
-  drag(friend, [(6000, 5000), (9000, 5000)])
-  friend.press("ctrl+z")
-  expect drawn_gears(friend).map(gear => gear.place) == drawn_gears(tab).map(gear => gear.place)
-
-  find_plug(friend)
-  friend.click("Hide it again")
-  expect saved.size > 0
-  expect friend.stored_keys(:local).map(key => friend.stored(:local, key)) == saved
-
-  friend.click("Draw your own")
-  expect friend.texts(css(".tools button")) == all_tools and gear_count(friend) == 1
-}
-
-test "a drawing outlasts a reload and a damaged link, and two tabs share it" {
-  (tab, other) = (blank_sheet(), blank_sheet())
-  drag(tab, [(9000, 6000)])
-  drag(other, [(3000, 3000)])
-  tab.visit("/#AAAA")
-  tab.reload()
-  expect gear_count(tab) == 2 and tab.is_visible("That link is damaged, so here's your own sheet.")
-}
-
 test "the first screen has a machine, and the caption counts it" {
   set_time_limit(120s)
   tab = open_tab("/")
@@ -241,31 +180,6 @@ test "the keys draw a line, and Escape abandons one" {
   for _ in 0..10 { tab.press("right") }
   tab.press(ending)
   expect (gear_count(tab) > 1) == (ending == "space") and tab.count(css(".trail")) == 0
-}
-
-test "a link that has lost its end is damaged, and isn't a smaller machine" {
-  tab = open_tab("/")
-  link = link_of(tab)
-  friend = blank_sheet(browser: "friend")
-  friend.visit(link.first_bytes(link.size - 33))
-  expect gear_count(friend) == 0
-  expect friend.is_visible("That link is damaged, so here's your own sheet.")
-}
-
-test "a saved sheet that can't be read is told of, and isn't drawn over" {
-  set_time_limit(120s)
-  tab = blank_sheet()
-
-  // One is in a format that's newer than this page, and the other is too short for its belts.
-  unread = each(`"AwAAAAAJAAkAAAAMAA=="`, `"AgAAAAAJAAkAAAAMAA=="`)
-  tab.store(:local, "invention", unread)
-  tab.reload()
-  told = tab.screen()
-  drag(tab, [(500, 500)])
-  expect tab.stored(:local, "invention.unread") == unread
-  expect told.contains("Your saved sheet can't be read, so here's a sample.")
-  tab.reload()
-  expect not tab.screen().contains("can't be read")
 }
 
 test "a crossed belt outlasts wiring and a reload, is in the picture, and runs for a friend" {

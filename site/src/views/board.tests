@@ -3,9 +3,7 @@ import test_tabs { BrowserTab, css, wait }
 import ../helpers/measuring { teeth_turned }
 import ../helpers/pictures { pictured_axles, pictured_gears, pictured_size }
 import ../helpers/reading { drawn_gears, gear_count, watch }
-import ../helpers/steps {
-  belted_lines, blank_sheet, drag, hold, point_at, save_picture, send_to_friend,
-}
+import ../helpers/steps { belted_lines, blank_sheet, drag, hold, point_at, save_picture, send_to_friend }
 
 with test_tabs
 
