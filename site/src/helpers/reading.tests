@@ -36,6 +36,15 @@ pub fn place_of(tab: BrowserTab, selector: Str) -> (Int, Int) {
   (numbers[0].to_int_clamped(), numbers[1].to_int_clamped())
 }
 
+// Where the middle of something is, from the top left of the sheet as it's seen.
+pub fn seen_at(tab: BrowserTab, selector: Str, seen: (Int, Int)) -> (F64, F64) {
+  (paper, box) = (tab.bounding_box(css("#sheet")), tab.bounding_box(css(selector)))
+  (
+    (box.x + box.width / 2.0 - paper.x) / paper.width * F64(seen.0),
+    (box.y + box.height / 2.0 - paper.y) / paper.height * F64(seen.1),
+  )
+}
+
 pub fn gear_count(tab: BrowserTab) -> Int { tab.count(css(".gear")) }
 
 pub fn drawn_gears(tab: BrowserTab) -> List<DrawnGear> {

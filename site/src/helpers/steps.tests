@@ -20,6 +20,15 @@ pub fn blank_sheet(browser: Str = "tab", has_touch: Bool = false) -> BrowserTab 
   tab
 }
 
+// Returns the tab, and the size of its sheet as it's seen, which is what `drag` goes by.
+pub fn in_either_window() -> (BrowserTab, (Int, Int)) {
+  (window, seen) = each(((1280, 800), (12000, 7200)), ((390, 800), (7200, 12000)))
+  tab = blank_sheet()
+  tab.resize(window.0, window.1)
+  expect tab.attribute(css("#sheet"), "viewBox") == "0 0 {seen.0} {seen.1}"
+  (tab, seen)
+}
+
 pub fn choose_new(tab: BrowserTab, label: Str) {
   tab.click("New")
   tab.click(label)

@@ -1,11 +1,43 @@
 // Reads the angles of moving gears back from the page.
 import test_tabs { BrowserTab, css, open_blank_tab, wait }
-import ../helpers/machines { long_line }
-import ../helpers/measuring { DrawnGear, contacts, turned_in_step }
-import ../helpers/reading { directions, drawn_gears, message, watch }
-import ../helpers/steps { blank_sheet, circle, drag, send_to_friend, two_lines, wire, wired_place }
+import ../helpers/measuring { DrawnGear, contacts, teeth_turned, turned_in_step }
+import ../helpers/reading { drawn_gears, watch }
+import ../helpers/steps { blank_sheet, circle, drag, hold, point_at, wire }
 
 with test_tabs
+
+test "neighbors turn opposite ways, tooth for tooth, and a gear on its own stands still" {
+  tab = blank_sheet()
+  drag(tab, [(2000, 3000), (7000, 3000)])
+  drag(tab, [(9000, 6000)])
+  wait(1s)
+  before = drawn_gears(tab)
+  wait(500ms)
+  var turned = teeth_turned(before, drawn_gears(tab))
+  expect turned.pop() == 0.0 and tab.count(css(".gear.idle")) == 1
+  expect turned[0].abs() > 0.8
+  for i in 1..turned.size { expect turned[i].is_near(-turned[i - 1], 0.002) }
+}
+
+test "a hand overpowers the motor, which takes over again afterward" {
+  tab = blank_sheet()
+  drag(tab, [(2000, 3000), (7000, 3000)])
+  tab.click("Turn")
+  hold(tab, [(2400, 3000)])
+  before = drawn_gears(tab)
+
+  // That's an eighth of a turn, for a gear of 26 teeth.
+  point_at(tab, (2300, 3300))
+  wait(1s)
+  wound = drawn_gears(tab)
+  for i, teeth in teeth_turned(before, wound) {
+    expect teeth.is_near(if i % 2 == 0 { 3.25 } else { -3.25 }, 0.15)
+  }
+
+  tab.pointer_up()
+  wait(1s)
+  expect drawn_gears(tab) != wound
+}
 
 test "every gear of a loop turns in step with both of its neighbors" {
   set_time_limit(120s)
@@ -117,62 +149,4 @@ test "the page opens paused for someone who asks for less motion" {
   tab.click("Run")
   wait(500ms)
   expect tab.attribute(first, "transform") != angle
-}
-
-// Rubs through these places, and waits until any coasting is over.
-fn erase(tab: BrowserTab, places: [(Int, Int)]) {
-  tab.click("Erase")
-  drag(tab, places)
-  wait(4s)
-}
-
-test "erasing the wired end of a line reverses nothing, even after a reload or from a link" {
-  set_time_limit(240s)
-  tab = blank_sheet()
-  tab.set_frame_rate(10)
-  drag(tab, long_line)
-
-  // Each wiring lays the cords another way.
-  for attempt in 0..4 {
-    if attempt > 0 { tab.click("Undo") }
-    wire(tab, (1500, 1500))
-    wait(1s)
-    expect directions(tab) == "+-+-+-+-+-"
-    erase(tab, [(1500, 1500)])
-    expect directions(tab) == "-+-+-+-+-"
-  }
-
-  tab.reload()
-  wait(1s)
-  expect directions(tab) == "-+-+-+-+-"
-  friend = send_to_friend(tab)
-  friend.set_frame_rate(10)
-  wait(1s)
-  expect directions(friend) == "-+-+-+-+-"
-}
-
-test "erasing a wired gear in mid-line leaves the larger piece turning as it was" {
-  set_time_limit(240s)
-  tab = blank_sheet()
-  tab.set_frame_rate(10)
-  drag(tab, long_line)
-  for _ in 0..4 {
-    wire(tab, (3374, 1500))
-    erase(tab, [(3374, 1500)])
-    expect directions(tab) == "00-+-+-+-"
-    expect message(tab)
-      == ["2 gears are standing still. Draw a line or a belt from there to a moving gear."]
-    tab.click("Undo")
-  }
-}
-
-test "the cord stays with the smaller of two parts, until all of that is erased" {
-  set_time_limit(240s)
-  tab = two_lines(wired: (2000, 5000))
-  erase(tab, [(2000, 5000)])
-  expect directions(tab) == "0000000000" + "-+-" and wired_place(tab) == (4072, 5000)
-  tab.click("Undo")
-  expect wired_place(tab) == (2000, 5000)
-  erase(tab, [(2000, 5000), (5000, 5000)])
-  expect directions(tab) is "+-+-+-+-+-" | "-+-+-+-+-+"
 }

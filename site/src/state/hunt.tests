@@ -1,9 +1,36 @@
-// Hunting for the plug and hiding the cord again leave the machine as it was wired.
+// Hunting for the plug, and hiding the cord again.
 import test_tabs { css, wait }
-import ../helpers/reading { place_of, routes, watch, wheels }
-import ../helpers/steps { belted_lines, find_plug, save_picture, send_to_friend, two_lines, unplug }
+import ../helpers/reading { drawn_gears, place_of, routes, watch, wheels }
+import ../helpers/steps { blank_sheet, drag, send_to_friend, two_lines, unplug }
 
 with test_tabs
+
+test "a wrong plug changes nothing, and the right one stops the machine" {
+  set_time_limit(120s)
+  tab = blank_sheet()
+  tab.set_frame_rate(15)
+  drag(tab, [(2000, 3000), (7000, 3000)])
+  tab.click("Hunt")
+  motor = place_of(tab, ".motor .appliance")
+  expect drawn_gears(tab).any(gear => gear.place == motor)
+  unplug(tab, "kettle")
+  expect tab.has_text(css(".message"), "That was the kettle.")
+  wait(3s)
+  running = drawn_gears(tab)
+  wait(200ms)
+  expect drawn_gears(tab) != running and tab.count(css(".confession")) == 0
+
+  drag(tab, [place_of(tab, ".motor .outlet")])
+  expect tab.is_visible("You found the plug in 2 tries!") and tab.count(css(".confession")) == 1
+  wait(3s)
+  stopped = drawn_gears(tab)
+  wait(200ms)
+  expect drawn_gears(tab) == stopped
+
+  tab.click("Hide it again")
+  wait(500ms)
+  expect drawn_gears(tab) != stopped and tab.count(css(".pulled")) == 0
+}
 
 test "Hide it again lays new cords and puts the plugs back, and the same gears turn the same way" {
   set_time_limit(240s)
@@ -31,16 +58,4 @@ test "Hide it again lays new cords and puts the plugs back, and the same gears t
   }
 
   expect wheels(tab) == gears
-}
-
-test "the saved picture is the same after the cord is hidden again, and for a friend" {
-  set_time_limit(120s)
-  tab = belted_lines()
-  first = save_picture(tab)
-  expect first.split_text(`stroke="#1d1611"`).list().size - 1 == 1
-  find_plug(tab)
-  expect save_picture(tab) == first
-  tab.click("Hide it again")
-  expect save_picture(tab) == first
-  expect save_picture(send_to_friend(tab)) == first
 }

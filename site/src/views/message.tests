@@ -1,4 +1,4 @@
-// What the page shows and says when a line makes a loop.
+// What the page says of a line, and for how long.
 import test_tabs { BrowserTab, css }
 import ../helpers/measuring { contacts }
 import ../helpers/reading { drawn_gears, gear_count, message }
@@ -14,6 +14,22 @@ const found = "You found the plug in 1 try!"
 
 fn number(tab: BrowserTab, name: Str) -> F64 {
   tab.attribute(css(".gap"), name)?.to_float() else panic("the mark has no {name}")
+}
+
+test "a line near the edge gets gears, and a line that finds no room says so" {
+  set_time_limit(120s)
+  tab = blank_sheet()
+  drag(tab, [(1000, 150), (11000, 150)])
+  count = gear_count(tab)
+  expect count >= 28 and tab.count(css(".idle")) == 0
+  expect tab.has_text(css(".message"), "Touch an old line to mesh with it.")
+
+  drag(tab, [(2000, 150), (9000, 150)])
+  expect gear_count(tab) == count
+  expect tab.is_visible("There's no room for another gear along that line.")
+  tab.click("Undo")
+  tab.click("Redo")
+  expect tab.has_text(css(".message"), "Touch an old line to mesh with it.")
 }
 
 test "a loop that can't close gets a red mark in its gap and a word of why, until the next change" {
