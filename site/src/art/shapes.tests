@@ -47,7 +47,7 @@ test "meshed teeth never cut into each other" (
 }
 
 // A link can hold a mesh that's tighter or looser than any that the pen makes.
-test "nor do they in the tightest mesh or the loosest, for any two sizes" {
+test "teeth don't cut into each other in the tightest mesh or the loosest, for any two sizes" {
   set_time_limit(120s)
   a = Gear { wheel: Wheel { x: 5000, y: 3000, teeth: each(8..=26) }, phase: 370 }
   for teeth in 8..=26 {

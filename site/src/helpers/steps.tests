@@ -4,7 +4,7 @@ import ../rules/sheet
 import ./machines { long_line, short_line }
 import ./reading { place_of }
 
-// A link of six gears, from before links began with a count. Its cord is on the fourth.
+// A link in the old form, with no count. It has six gears, and its cord is on the fourth.
 pub const old_link = "/#AX/1AAMH0Au4AAAaAAuaC7gB9BIBDyILuAH0FwAS1gu4AAAUARbMC7gB9BoAGmoLuAAAEAE="
 
 pub fn open_on_device(address: Str, browser: Str, has_touch: Bool) -> BrowserTab {

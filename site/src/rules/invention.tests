@@ -4,7 +4,7 @@ import ./cords
 import ./doodles { lines }
 import ./packing { pack }
 
-test "the cord follows its gear, and moves to the largest train if that's erased" {
+test "the cord stays on its gear as another is erased, and goes to the larger piece if its own is" {
   machine = pack(Machine(), lines([(1000, 3000), (11000, 3000)])).machine
   invention = Invention(machine, each(0, 1, 5), driver: 2)
   expect invention.rebuilt(machine.without(0)).driver == 1

@@ -372,8 +372,9 @@ test "a line that wobbles over the edge of the sheet is still one train" {
   expect train_count(drawn([trail]).machine) == 1
 }
 
-// The sum was taken before there were belts.
-test "without belts, strokes give the very gears and news that they always have" {
+// Any change to what the packer makes of a line changes the sum. That matters to users too, since
+// a saved sample is known by the gears that its lines get.
+test "160 random strokes give gears and news with a fixed checksum" {
   set_time_limit(120s)
   var rng = random.new(11), sum = 0
   for _ in 0..40 {

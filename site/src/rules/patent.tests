@@ -15,7 +15,7 @@ test "an invention reads back the same, with any one gear erased" {
 // Wheels on this grid mesh with those beside them, so they make loops and join trains.
 type Cell = Int where 0 <= it < 16
 
-test "so does any machine, whatever order its gears and belts came in" (
+test "any machine reads back the same, whatever order its gears and belts came in" (
   steps: [(Cell, Phase, Spin, Cell?)],
   seed: u16,
   driver: Cell,
@@ -106,18 +106,18 @@ test "a link is refused if it has belts that couldn't have been fitted" {
   expect forged(many[..40]) is not none and forged(many[..41]) is none
 }
 
-test "a link from before they had a count still opens" {
+test "an old link, which has no count of its gears, opens" {
   link = "AX/1AAMH0Au4AAAaAAuaC7gB9BIBDyILuAH0FwAS1gu4AAAUARbMC7gB9BoAGmoLuAAAEAE="
   expect from_link(link) is some(found)
     and found.machine.gears.map(gear => Int(gear.wheel.teeth)) == [26, 18, 23, 20, 26, 16]
     and found.driver == 3
 }
 
-test "a sheet or a link from before there were belts opens, and is saved as it was" {
+test "a sheet or a link with no belt is read and written in the first version of the format" {
   text = "AX/1AAMH0Au4AAAaAAuaC7gB9BIBDyILuAH0FwAS1gu4AAAUARbMC7gB9BoAGmoLuAAAEAE="
   invention = parse(text) else panic("it doesn't open")
   expect invention.machine.belts.is_empty() and write(invention) == text
 
-  // Such a link has always opened without its padding.
+  // A link opens with its padding or without.
   expect from_link("6.{text}") == invention and from_link("6.{text[..text.size - 1]}") == invention
 }

@@ -5,7 +5,7 @@ import ../helpers/steps { blank_sheet, drag, send_to_friend, two_lines, unplug }
 
 with test_tabs
 
-test "a wrong plug changes nothing, and the right one stops the machine" {
+test "a wrong plug leaves the machine running, and the right one stops it" {
   set_time_limit(120s)
   tab = blank_sheet()
   tab.set_frame_rate(15)

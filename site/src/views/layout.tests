@@ -53,7 +53,7 @@ test "a phone that's held sideways shows the tools, and a click puts a gear unde
     expect tab.bounding_boxes(css(".tools button"))
       .all(tool => is_inside(tool, window(width, height)))
 
-    // That was its width before the tools moved beside it.
+    // The tools go beside the sheet, and have to leave it this much.
     if width == 844 { expect box_of(tab, "#sheet").width >= 378.7 }
     drag(tab, [(6000, 3600)])
     expect drawn_gears(tab).map(gear => gear.place) == [(6000, 3600)]
@@ -133,7 +133,7 @@ test "the sheet stays put when the message and the caption change" {
   expect tab.is_visible("Hide it again") and box_of(tab, "#sheet") == sheet
 }
 
-test "the six tools and their names fit the smallest windows that five did" {
+test "the six tools and their names fit, at least 32 pixels tall, in very narrow or short windows" {
   set_time_limit(120s)
   tab = blank_sheet(has_touch: each(false, true))
   for (width, height) in [(260, 568), (300, 568), (568, 300), (480, 320), (961, 300)] {
@@ -144,8 +144,7 @@ test "the six tools and their names fit the smallest windows that five did" {
   }
 }
 
-// Before it had New, a friend's bar was 225 pixels wide on a touch screen.
-test "a friend's top bar and New's choices show whole, even in the smallest windows" {
+test "a friend's top bar and New's choices show whole, down to 226 pixels wide" {
   set_time_limit(120s)
   tab = open_on_device(old_link, "friend", has_touch: each(false, true))
   tab.set_frame_rate(4)
