@@ -11,10 +11,9 @@ pub fn tool_names(tab: BrowserTab) -> Text { tab.texts(css(".tools button")).joi
 
 pub fn tool_in_hand(tab: BrowserTab) -> List<Text> { tab.texts(css(".tools [aria-pressed=true]")) }
 
-// What shows, the address, the saved sheet and the motor's cord, which needs Wire or Hunt in hand.
-pub fn snapshot(tab: BrowserTab) -> (Text, Text, Text?, Text?) {
-  cord = tab.attribute(css(".motor > .cord"), "d")
-  (tab.screen(), tab.address(), tab.stored(:local, "invention"), cord)
+// What shows, the address, the saved sheet and the motor's cord.
+pub fn snapshot(tab: BrowserTab) -> (Text, Text, Text?, Text) {
+  (tab.screen(), tab.address(), tab.stored(:local, "invention"), motor_route(tab))
 }
 
 // How the four cords lie, while Hunt is chosen.
@@ -22,6 +21,11 @@ pub fn routes(tab: BrowserTab) -> List<Text?> {
   ["motor", "lamp", "kettle", "radio"].map(
     name => tab.attribute(css(".x-ray .{name} > .cord"), "d")
   )
+}
+
+// How the motor's cord lies, while Wire or Hunt is chosen.
+pub fn motor_route(tab: BrowserTab) -> Text {
+  tab.attribute(css(".motor > .cord"), "d") else panic("the cord has no route")
 }
 
 // The numbers in a transform such as "translate(10 20)".

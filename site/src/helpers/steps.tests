@@ -50,6 +50,11 @@ pub fn drag(tab: BrowserTab, places: [(Int, Int)]) {
   tab.pointer_up()
 }
 
+pub fn tap(tab: BrowserTab, place: (Int, Int)) {
+  tab.finger_down(css("#sheet"), F64(place.0), F64(place.1))
+  tab.finger_up()
+}
+
 pub fn circle(x: Int, y: Int, radius: Int) -> List<(Int, Int)> {
   List.filled_by(49, step => {
     offset = sheet.polar(F64(radius), F64(step) * 7.5.to_radians())
@@ -68,6 +73,13 @@ pub fn wired_place(tab: BrowserTab) -> (Int, Int) {
   place_of(tab, ".motor .appliance")
 }
 
+pub fn with_long_line() -> BrowserTab {
+  tab = blank_sheet()
+  tab.set_frame_rate(10)
+  drag(tab, long_line)
+  tab
+}
+
 // Draws a loop that would have jammed, apart from the driven gear. That gives the longest message.
 pub fn draw_idle_loop(tab: BrowserTab) {
   drag(tab, [(1500, 1500)])
@@ -76,9 +88,7 @@ pub fn draw_idle_loop(tab: BrowserTab) {
 
 // The long line and the short one, with Wire in hand and the cord on the gear at `wired`.
 pub fn two_lines(wired: (Int, Int) = (1500, 1500)) -> BrowserTab {
-  tab = blank_sheet()
-  tab.set_frame_rate(10)
-  drag(tab, long_line)
+  tab = with_long_line()
   drag(tab, short_line)
   wire(tab, wired)
   tab

@@ -1,9 +1,9 @@
 // Erasing gears and belts on the page, and where that leaves the cord.
 import test_tabs { BrowserTab, css, wait }
-import ../helpers/machines { long_line }
 import ../helpers/reading { crossings, directions, drawn_gears, gear_count, message, place_of }
 import ../helpers/steps {
   belted_lines, blank_sheet, drag, hold, point_at, send_to_friend, two_lines, wire, wired_place,
+  with_long_line,
 }
 
 with test_tabs
@@ -78,9 +78,7 @@ fn erase(tab: BrowserTab, places: [(Int, Int)]) {
 
 test "erasing the wired end of a line reverses nothing, even after a reload or from a link" {
   set_time_limit(240s)
-  tab = blank_sheet()
-  tab.set_frame_rate(10)
-  drag(tab, long_line)
+  tab = with_long_line()
 
   // Each wiring lays the cords another way.
   for attempt in 0..4 {
@@ -103,9 +101,7 @@ test "erasing the wired end of a line reverses nothing, even after a reload or f
 
 test "erasing a wired gear in mid-line leaves the larger piece turning as it was" {
   set_time_limit(240s)
-  tab = blank_sheet()
-  tab.set_frame_rate(10)
-  drag(tab, long_line)
+  tab = with_long_line()
   for _ in 0..4 {
     wire(tab, (3374, 1500))
     erase(tab, [(3374, 1500)])

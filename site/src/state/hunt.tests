@@ -1,7 +1,9 @@
 // Hunting for the plug, and hiding the cord again.
-import test_tabs { css, wait }
-import ../helpers/reading { drawn_gears, place_of, routes, watch, wheels }
-import ../helpers/steps { blank_sheet, drag, send_to_friend, two_lines, unplug }
+import test_tabs { BrowserTab, css, wait }
+import ../helpers/reading { directions, drawn_gears, message, place_of, routes, watch, wheels }
+import ../helpers/steps {
+  blank_sheet, drag, point_at, send_to_friend, tap, two_lines, unplug, with_long_line,
+}
 
 with test_tabs
 
@@ -30,6 +32,43 @@ test "a wrong plug leaves the machine running, and the right one stops it" {
   tab.click("Hide it again")
   wait(500ms)
   expect drawn_gears(tab) != stopped and tab.count(css(".pulled")) == 0
+}
+
+fn is_dim(tab: BrowserTab) -> Bool { tab.count(css(".paper.unlit")) == 1 }
+
+test "the lamp's plug dims the paper until the motor's is found, and each plug counts as a try" {
+  set_time_limit(120s)
+  tab = with_long_line()
+  tab.click("Hunt")
+  expect not is_dim(tab)
+  unplug(tab, "lamp")
+  expect is_dim(tab) and message(tab) == ["That was the lamp. The machine ticks on in the gloom."]
+  unplug(tab, "radio")
+  wait(4s)
+  expect is_dim(tab) and directions(tab) is "+-+-+-+-+-" | "-+-+-+-+-+"
+  expect message(tab) == ["That was the radio. Now you can hear the gears gloating."]
+  unplug(tab, "motor")
+  expect not is_dim(tab) and message(tab) == ["You found the plug in 3 tries!"]
+}
+
+test "a plug is pulled by a tap or a click inside the lens, and not from afar or by a drag" {
+  set_time_limit(120s)
+  tab = with_long_line()
+  tab.click("Hunt")
+  tap(tab, (6000, 3600))
+  lamp = place_of(tab, ".lamp .outlet")
+  tap(tab, lamp)
+  (x, y) = place_of(tab, ".lens")
+  expect (x - lamp.0).abs() <= 20 and (y - lamp.1).abs() <= 20 and tab.count(css(".pulled")) == 0
+  tap(tab, lamp)
+  expect tab.count(css(".lamp.pulled")) == 1
+
+  radio = place_of(tab, ".radio .outlet")
+  point_at(tab, radio)
+  drag(tab, [(radio.0 - 300, radio.1), radio])
+  expect tab.count(css(".radio.pulled")) == 0
+  drag(tab, [radio])
+  expect tab.count(css(".radio.pulled")) == 1
 }
 
 test "Hide it again lays new cords and puts the plugs back, and the same gears turn the same way" {

@@ -1,7 +1,8 @@
 // The keys that stand in for a pointer, and the shortcuts.
 import test_tabs { css }
+import ../helpers/machines { short_line }
 import ../helpers/reading { gear_count, seen_at }
-import ../helpers/steps { blank_sheet, in_either_window }
+import ../helpers/steps { blank_sheet, drag, hold, in_either_window, with_long_line }
 
 with test_tabs
 
@@ -28,4 +29,21 @@ test "each arrow key moves the tool the way that it points" {
     to = seen_at(tab, ".cursor", seen)
     expect (to.0 - from.0).is_near(across, 30.0) and (to.1 - from.1).is_near(down, 30.0)
   }
+}
+
+test "Ctrl+Z undoes and Ctrl+Shift+Z redoes, but Ctrl+Z does nothing in mid-stroke" {
+  set_time_limit(120s)
+  tab = with_long_line()
+  drag(tab, short_line)
+  expect gear_count(tab) == 14
+  tab.press("ctrl+z")
+  expect gear_count(tab) == 10
+  tab.press("ctrl+shift+z")
+  expect gear_count(tab) == 14
+
+  hold(tab, [(7000, 5000), (10000, 5000)])
+  tab.press("ctrl+z")
+  expect gear_count(tab) == 14 and tab.count(css(".trail")) == 1
+  tab.pointer_up()
+  expect gear_count(tab) == 18
 }

@@ -1,9 +1,24 @@
-// Opening a link, and what a friend can do there.
+// Sharing a link, opening it, and what a friend can do there.
 import test_tabs { css, open_tab }
-import ../helpers/reading { drawn_gears, gear_count, place_of, tool_in_hand }
-import ../helpers/steps { blank_sheet, drag, find_plug, link_of }
+import ../helpers/machines { long_line }
+import ../helpers/reading { drawn_gears, gear_count, message, place_of, tool_in_hand }
+import ../helpers/steps { blank_sheet, drag, find_plug, link_of, send_to_friend }
 
 with test_tabs
+
+test "Share needs a gear, Copy link copies just the link, and that challenges a friend" {
+  set_time_limit(120s)
+  tab = blank_sheet()
+  expect tab.is_disabled("Share")
+  expect message(tab) == ["The sheet is blank. Draw any line, and it fills with gears."]
+  drag(tab, long_line)
+  tab.click("Share")
+  tab.click("Copy link")
+  expect tab.copied() == tab.value("Link") and tab.is_visible("Copied.")
+  tab.click("Close")
+  expect message(send_to_friend(tab))
+    == ["They say it runs forever. Turn any gear, or hunt for a plug."]
+}
 
 test "a link shows a friend the same machine and plug, and leaves their own sheet alone" {
   set_time_limit(120s)

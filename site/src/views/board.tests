@@ -2,7 +2,7 @@
 import test_tabs { css }
 import ../helpers/measuring { teeth_turned }
 import ../helpers/reading { drawn_gears, gear_count, seen_at }
-import ../helpers/steps { drag, hold, in_either_window, point_at }
+import ../helpers/steps { drag, find_plug, hold, in_either_window, point_at, with_long_line }
 
 with test_tabs
 
@@ -40,4 +40,16 @@ test "a line along the bottom of the sheet leaves the caption clear" {
     lowest_tooth = y + F64(22 * gear.teeth + 36)
     expect paper.y + lowest_tooth / F64(seen.1) * paper.height <= caption.y
   }
+}
+
+test "finding the plug stamps the sheet and corrects its caption, until it's hidden again" {
+  set_time_limit(120s)
+  tab = with_long_line()
+  boast = "Fig. 1. Perpetual motion. 10 gears, 218 teeth, no cord whatsoever."
+  expect tab.texts(css(".caption")) == [boast] and tab.count(css(".stamp")) == 0
+  find_plug(tab)
+  expect tab.count(css(".stamp", text: "Not perpetual")) == 1
+  expect tab.texts(css(".caption")) == ["Fig. 1. Perpetual motion. 10 gears, 218 teeth, one cord."]
+  tab.click("Hide it again")
+  expect tab.texts(css(".caption")) == [boast] and tab.count(css(".stamp")) == 0
 }

@@ -4,10 +4,17 @@ import ../helpers/measuring { clashes, teeth_turned }
 import ../helpers/pictures { pictured_axles, pictured_gears, pictured_parts, pictured_size }
 import ../helpers/reading { drawn_gears, gear_count, seen_at, watch }
 import ../helpers/steps {
-  belted_lines, blank_sheet, drag, find_plug, save_picture, send_to_friend, wire,
+  belted_lines, blank_sheet, drag, find_plug, save_picture, send_to_friend, wire, with_long_line,
 }
 
 with test_tabs
+
+test "Save picture names its file, and says how to see it run" {
+  tab = with_long_line()
+  tab.click("Save picture")
+  expect tab.downloads().map(file => file.name) == ["perpetual-motion.svg"]
+  expect tab.is_visible("Saved. Open it in a browser to see it run.")
+}
 
 test "the saved picture has each gear in its place, turning at its own rate, and the cord at its fixed place" {
   set_time_limit(120s)
