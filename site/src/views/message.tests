@@ -1,8 +1,8 @@
-// What the page says of a line, and for how long.
+// What the page says of a gesture, which message wins, and how long it lasts.
 import test_tabs { BrowserTab, css }
 import ../helpers/measuring { contacts }
 import ../helpers/reading { drawn_gears, gear_count, message }
-import ../helpers/steps { blank_sheet, drag, draw_idle_loop, find_plug }
+import ../helpers/steps { blank_sheet, drag, draw_idle_loop, find_plug, hold }
 import ../rules/sheet { point }
 
 with test_tabs
@@ -177,4 +177,48 @@ test "whatever comes of a line, the page says the same with the plug out, and th
   }
 
   expect said.size == 5
+}
+
+test "a line's news outlasts other tools and a refused belt, and the eraser tells it if a gear is still" {
+  set_time_limit(120s)
+  has_still_gear = each(false, true)
+  tab = hairpin()
+  if has_still_gear { drag(tab, [(9000, 6000)]) }
+  drag(tab, rung)
+  tab.click("Erase")
+  expect message(tab)
+    == [if has_still_gear { gap } else { "Click a gear or rub over several to take them out." }]
+  tab.click("Belt")
+  drag(tab, drawn_gears(tab)[..2].map(gear => gear.place))
+  expect message(tab) == ["Those two are meshed already."]
+  tab.click("Draw")
+  expect message(tab) == [gap] and tab.count(css(".gap")) == 1
+}
+
+test "with the plug out, a gesture's news lasts until another ends or is abandoned, or a tool is chosen" {
+  set_time_limit(120s)
+  tab = hairpin()
+  find_plug(tab)
+  meshed = drawn_gears(tab)[..2].map(gear => gear.place)
+  for (tool, places, news) in [
+    ("Draw", retraced[..], no_room[..]),
+    ("Belt", meshed[..], "Those two are meshed already."),
+  ] {
+    tab.click(tool)
+    drag(tab, places)
+    hold(tab, [(9000, 6000)])
+    expect message(tab) == [news]
+    tab.press("escape")
+    tab.pointer_up()
+    expect message(tab) == [found]
+    drag(tab, places)
+    expect message(tab) == [news]
+    tab.click(tool)
+    expect message(tab) == [found]
+  }
+
+  // A drag that misses has no news of its own.
+  drag(tab, meshed)
+  drag(tab, [(9000, 6000), (3000, 6000)])
+  expect message(tab) == [found]
 }
