@@ -2,7 +2,9 @@
 import test_tabs { css, open_tab, wait }
 import ./helpers/pictures { pictured_belts, pictured_parts }
 import ./helpers/reading { crossings, directions, drawn_belts, drawn_gears, gear_count }
-import ./helpers/steps { belted_lines, choose_new, drag, find_plug, save_picture, send_to_friend, wire }
+import ./helpers/steps {
+  belted_lines, choose_new, drag, find_plug, save_picture, send_to_friend, wire,
+}
 
 with test_tabs
 

@@ -1,7 +1,9 @@
 // Fitting and switching belts on the page.
 import test_tabs { css, wait }
 import ../helpers/measuring { turned_in_step }
-import ../helpers/reading { crossings, directions, drawn_belts, drawn_gears, gear_count, message, watch }
+import ../helpers/reading {
+  crossings, directions, drawn_belts, drawn_gears, gear_count, message, watch,
+}
 import ../helpers/steps { belted_lines, blank_sheet, drag, find_plug, hold, point_at, two_lines }
 
 with test_tabs

@@ -1,7 +1,10 @@
 // Erasing gears and belts on the page, and where that leaves the cord.
 import test_tabs { BrowserTab, css, wait }
 import ../helpers/reading { crossings, directions, drawn_gears, gear_count, message, place_of }
-import ../helpers/steps { belted_lines, blank_sheet, drag, hold, point_at, send_to_friend, two_lines, wire, wired_place, with_long_line }
+import ../helpers/steps {
+  belted_lines, blank_sheet, drag, hold, point_at, send_to_friend, two_lines, wire, wired_place,
+  with_long_line,
+}
 
 with test_tabs
 

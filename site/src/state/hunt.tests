@@ -1,7 +1,9 @@
 // Hunting for the plug, and hiding the cord again.
 import test_tabs { BrowserTab, css, wait }
 import ../helpers/reading { directions, drawn_gears, message, place_of, routes, watch, wheels }
-import ../helpers/steps { blank_sheet, drag, point_at, send_to_friend, tap, two_lines, unplug, with_long_line }
+import ../helpers/steps {
+  blank_sheet, drag, point_at, send_to_friend, tap, two_lines, unplug, with_long_line,
+}
 
 with test_tabs
 

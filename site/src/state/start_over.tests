@@ -1,8 +1,14 @@
 // New: when it asks, what each answer does, and how it ends a visit or takes a copy.
 import test_tabs { BrowserTab, css, open_tab, role, wait }
 import ../helpers/machines { long_line }
-import ../helpers/reading { crossings, directions, gear_count, is_asking, message, place_of, routes, snapshot, tool_in_hand, tool_names, wheels }
-import ../helpers/steps { belted_lines, blank_sheet, choose_new, drag, find_plug, link_of, old_link, two_lines, unplug, wire, wired_place }
+import ../helpers/reading {
+  crossings, directions, gear_count, is_asking, message, place_of, routes, snapshot, tool_in_hand,
+  tool_names, wheels,
+}
+import ../helpers/steps {
+  belted_lines, blank_sheet, choose_new, drag, find_plug, link_of, old_link, two_lines, unplug,
+  wire, wired_place,
+}
 import ../rules/invention { Invention }
 import ../rules/patent
 import ../rules/samples { Sample }

@@ -1,11 +1,11 @@
 // What pressing, moving and letting go on the sheet do, with each tool.
 import ../rules/belt { Belt }
-import ../rules/belting { Outcome }
 import ../rules/eraser
 import ../rules/sheet { Point, distance }
 import ../rules/wheel { Wheel }
 import ./drive
 import ./hunt
+import ./news
 import ./workshop
 
 const click_slop = 200.0
@@ -32,12 +32,6 @@ var holder = Input.keyboard
 
 // Whether the press was inside the lens. A tap elsewhere only brings the lens there.
 var is_aimed = false
-
-// What came of the latest gesture, if that was a drag between gears with the belt.
-pub var belt_news: Outcome? = none
-
-// Whether the latest gesture drew a line, and no tool has been chosen since.
-pub var has_just_drawn = false
 
 pub live is_pressed = not @trail.is_empty()
 
@@ -97,26 +91,26 @@ pub fn move_to(input: Input, point: Point) {
 
 pub fn release(input: Input) {
   if not is_held_by(input) { return }
-  var news: Outcome? = none
+  news.go_stale()
   match @tool {
     :pen => workshop.draw(@trail)
-    :belt => if (@belt_start, @belt_end) is (some(from), some(to)) {
-      news = workshop.drag_belt(from, to)
-    }
+    :belt => if (@belt_start, @belt_end) is (some(from), some(to)) { workshop.drag_belt(from, to) }
     :eraser => workshop.erase(@doomed, @doomed_belts)
     :cord => if workshop.machine.gear_at(@pointer) is some(gear) { workshop.wire(gear) }
     :hand => {}
     :lens => if @is_aimed and distance(@trail[0], @pointer) < click_slop { hunt.pull(@pointer) }
   }
 
-  cancel()
-  @belt_news = news
-  @has_just_drawn = @tool == :pen
+  lift()
 }
 
+// Abandons any gesture that's under way.
 pub fn cancel() {
+  news.go_stale()
+  lift()
+}
+
+fn lift() {
   @trail = []
-  @belt_news = none
-  @has_just_drawn = false
   drive.let_go()
 }

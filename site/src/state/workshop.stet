@@ -5,11 +5,11 @@ import storage
 import extra/undo
 import widgets/toasts
 import ../rules/belt { Belt }
-import ../rules/belting { Outcome }
+import ../rules/belting
 import ../rules/invention { Invention }
 import ../rules/laws
 import ../rules/machine { Machine, is_part_of }
-import ../rules/packing { Meeting }
+import ../rules/packing
 import ../rules/patent
 import ../rules/samples { Sample }
 import ../rules/sheet { Point }
@@ -17,15 +17,10 @@ import ../rules/start { Start }
 import ../rules/wheel { Wheel }
 import ./drive
 import ./hunt
+import ./news { LineNews }
 import ./tools
 
 pub var invention = Invention(Machine(), new_seed())
-
-// What the latest stroke ran into.
-pub var meetings: List<Meeting> = []
-
-// Whether the latest stroke added no gear.
-pub var found_no_room = false
 
 pub var history = undo.History<Invention>.new(max_steps: 200)
 
@@ -94,8 +89,7 @@ fn show(next: Invention) {
   tools.cancel()
   drive.carry(@machine, next)
   @invention = next
-  @meetings = []
-  @found_no_room = false
+  news.clear()
   hunt.plug_in()
 }
 
@@ -122,16 +116,15 @@ pub fn step_forward() {
 
 pub fn draw(trail: [Point]) {
   packed = packing.pack(@machine, trail)
-  count = @machine.gears.size
+  found_no_room = packed.machine.gears.size == @machine.gears.size
   change(@invention.rebuilt(packed.machine))
-  @found_no_room = packed.machine.gears.size == count
-  @meetings = packed.meetings
+  news.tell_of_line(LineNews { meetings: packed.meetings, found_no_room })
 }
 
-pub fn drag_belt(from: Wheel, to: Wheel) -> Outcome {
+pub fn drag_belt(from: Wheel, to: Wheel) {
   belted = belting.drag(@machine, from, to)
   change(@invention.rebuilt(belted.machine))
-  belted.outcome
+  news.tell_of_belt(belted.outcome)
 }
 
 pub fn wire(gear: Size) { change(Invention(@machine, new_seed(), driver: gear)) }

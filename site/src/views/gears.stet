@@ -3,6 +3,7 @@ import ../art/shapes
 import ../rules/gear { Gear }
 import ../rules/packing
 import ../state/drive
+import ../state/news
 import ../state/tools
 import ../state/workshop
 import ./belts { Belts }
@@ -15,7 +16,7 @@ pub view Gears() {
     }
   </g>
   <Belts/>
-  for i, meeting in workshop.meetings key i {
+  for i, meeting in news.line.meetings key i {
     if meeting is :gap(middle) {
       <circle class="gap" cx={middle.x} cy={middle.y} r="150"/>
     }

@@ -1,7 +1,9 @@
 // Where the parts of the page are, in windows of many sizes.
 import test_tabs { BoundingBox, BrowserTab, css, open_tab, role }
 import ../helpers/reading { drawn_gears, tool_names }
-import ../helpers/steps { blank_sheet, drag, draw_idle_loop, find_plug, old_link, open_on_device, send_to_friend }
+import ../helpers/steps {
+  blank_sheet, drag, draw_idle_loop, find_plug, old_link, open_on_device, send_to_friend,
+}
 
 with test_tabs
 

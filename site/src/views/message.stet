@@ -1,10 +1,12 @@
 // A line that says what has just happened, or what to try next.
 import ../rules/belting { Outcome }
 import ../rules/cords { Appliance }
-import ../rules/packing { Meeting }
 import ../state/hunt
+import ../state/news { LineNews }
 import ../state/tools
 import ../state/workshop
+
+const pen_hint = "Draw any line, and it fills with gears. Touch an old line to mesh with it."
 
 pub view Message() {
   <div class="message">
@@ -15,24 +17,34 @@ pub view Message() {
   </div>
 }
 
+// The first of these that has something to say wins. state/news.stet says how long news lasts.
 fn advice() -> Text {
-  if workshop.machine.gears.is_empty() {
-    return "The sheet is blank. Draw any line, and it fills with gears."
+  of_blank_sheet() else of_fresh_gesture() else of_found_plug() else of_tool()
+}
+
+fn of_blank_sheet() -> Text? {
+  if not workshop.machine.gears.is_empty() { return none }
+  "The sheet is blank. Draw any line, and it fills with gears."
+}
+
+// A line that adds no gear, or a belt that's refused, has to be explained even with the plug out.
+fn of_fresh_gesture() -> Text? {
+  match try news.fresh {
+    :line => sheet_news() else pen_hint
+    :belt(outcome) => try belt_advice(outcome)
   }
+}
 
-  if belt_advice(tools.belt_news) is some(said) { return said }
+fn of_found_plug() -> Text? {
+  if not hunt.is_solved { return none }
+  "You found the plug in {hunt.pulled.size.with_noun("try", "tries")}!"
+}
 
-  // A line that adds no gear leaves the plug out, and still has to be explained.
-  if hunt.is_solved and not tools.has_just_drawn {
-    return "You found the plug in {hunt.pulled.size.with_noun("try", "tries")}!"
-  }
-
-  has_belts = not workshop.machine.belts.is_empty()
-  news = pen_advice(workshop.meetings, workshop.found_no_room, workshop.idle_count, has_belts)
+fn of_tool() -> Text {
   match tools.tool {
-    :pen => news
+    :pen => sheet_news() else pen_hint
     :belt => "Drag from one gear to another to belt them. Do it again to cross the belt."
-    :eraser if workshop.idle_count > 0 => news
+    :eraser if workshop.idle_count > 0 and sheet_news() is some(said) => said
     :eraser => "Click a gear or rub over several to take them out."
     :cord => "No peeking, friends. Click the gear that the cord should drive."
     :hand if workshop.is_visiting => "They say it runs forever. Turn any gear, or hunt for a plug."
@@ -41,16 +53,21 @@ fn advice() -> Text {
   }
 }
 
-fn pen_advice(meetings: [Meeting], found_no_room: Bool, idle_count: Int, has_belts: Bool) -> Text {
-  if meetings.any(meeting => meeting is :gap(_)) {
+fn sheet_news() -> Text? {
+  report(news.line, workshop.idle_count, has_belts: not workshop.machine.belts.is_empty())
+}
+
+// What there is to say of the latest line, and of the gears that nothing drives.
+fn report(line: LineNews, idle_count: Int, has_belts: Bool) -> Text? {
+  if line.meetings.any(meeting => meeting is :gap(_)) {
     return "No gears would fit and turn at the red mark, so there's a gap."
   }
 
-  if found_no_room { return "There's no room for another gear along that line." }
-  var news = List<Text>()
-  if meetings.has(:recounted) {
+  if line.found_no_room { return "There's no room for another gear along that line." }
+  var sentences = List<Text>()
+  if line.meetings.has(:recounted) {
     // A loop through a belt may need an odd number.
-    news.push(
+    sentences.push(
       if has_belts {
         "That loop would have jammed, so it got a different number of gears."
       } else {
@@ -60,23 +77,19 @@ fn pen_advice(meetings: [Meeting], found_no_room: Bool, idle_count: Int, has_bel
   }
 
   if idle_count > 0 {
-    news.push("{idle_count.with_noun("gear is", "gears are")} standing still.")
-    news.push("Draw a line or a belt from there to a moving gear.")
+    sentences.push("{idle_count.with_noun("gear is", "gears are")} standing still.")
+    sentences.push("Draw a line or a belt from there to a moving gear.")
   }
 
-  if news.is_empty() {
-    return "Draw any line, and it fills with gears. Touch an old line to mesh with it."
-  }
-
-  news.join(" ")
+  if sentences.is_empty() { none } else { sentences.join(" ") }
 }
 
-table belt_advice(news: Outcome?) -> Str? {
-  some(:came_crossed) => "An open belt would have jammed, so this one is crossed."
-  some(:meshed)       => "Those two are meshed already."
-  some(:full)         => "A sheet holds 40 belts."
-  some(:would_jam)    => "That would jam the machine, so the belt stays as it is."
-  else                => none
+table belt_advice(outcome: Outcome) -> Str? {
+  :came_crossed => "An open belt would have jammed, so this one is crossed."
+  :meshed       => "Those two are meshed already."
+  :full         => "A sheet holds 40 belts."
+  :would_jam    => "That would jam the machine, so the belt stays as it is."
+  else          => none
 }
 
 table hunt_advice(last_pulled: Appliance?) -> Str {

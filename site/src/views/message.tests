@@ -3,6 +3,7 @@ import test_tabs { BrowserTab, css }
 import ../helpers/measuring { contacts }
 import ../helpers/reading { drawn_gears, gear_count, message }
 import ../helpers/steps { blank_sheet, drag, draw_idle_loop, find_plug, hold }
+import ../rules/packing { Meeting }
 import ../rules/sheet { point }
 
 with test_tabs
@@ -107,7 +108,7 @@ test "whatever a line meets, a gap is told alone, and otherwise no news of it hi
     for second in kinds {
       for idle_count in 0..=2 {
         meetings = [first, second]
-        said = pen_advice(meetings, false, idle_count, has_belts)
+        said = report(LineNews { meetings }, idle_count, has_belts) else plain
         has_gap = meetings.has(kinds[3])
         expect said.starts_with("No gears would fit") == has_gap
         expect said.starts_with(recount) == (not has_gap and meetings.has(:recounted))

@@ -3,7 +3,9 @@ import test_tabs { css, wait }
 import ../helpers/measuring { clashes, teeth_turned }
 import ../helpers/pictures { pictured_axles, pictured_gears, pictured_parts, pictured_size }
 import ../helpers/reading { drawn_gears, gear_count, seen_at, watch }
-import ../helpers/steps { belted_lines, blank_sheet, drag, find_plug, save_picture, send_to_friend, wire, with_long_line }
+import ../helpers/steps {
+  belted_lines, blank_sheet, drag, find_plug, save_picture, send_to_friend, wire, with_long_line,
+}
 
 with test_tabs
 
