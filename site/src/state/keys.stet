@@ -1,8 +1,8 @@
 // The keyboard's shortcuts, and the keys that stand in for a pointer on the sheet.
 import widgets/shortcuts { Command }
 import ../rules/sheet { Point, height, point, width }
+import ./history
 import ./tools
-import ./workshop
 
 type Shortcut = back | forward | abandon
 
@@ -17,8 +17,8 @@ live commands = [
 pub fn run_shortcut(event: KeyEvent) {
   shortcut = @listener.press(event, @commands) else return
   match shortcut {
-    :back => workshop.step_back()
-    :forward => workshop.step_forward()
+    :back => history.step_back()
+    :forward => history.step_forward()
     :abandon => tools.cancel()
   }
 }

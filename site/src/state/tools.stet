@@ -4,6 +4,7 @@ import ../rules/eraser
 import ../rules/sheet { Point, distance }
 import ../rules/wheel { Wheel }
 import ./drive
+import ./edits
 import ./hunt
 import ./news
 import ./workshop
@@ -93,10 +94,10 @@ pub fn release(input: Input) {
   if not is_held_by(input) { return }
   news.go_stale()
   match @tool {
-    :pen => workshop.draw(@trail)
-    :belt => if (@belt_start, @belt_end) is (some(from), some(to)) { workshop.drag_belt(from, to) }
-    :eraser => workshop.erase(@doomed, @doomed_belts)
-    :cord => if workshop.machine.gear_at(@pointer) is some(gear) { workshop.wire(gear) }
+    :pen => edits.draw(@trail)
+    :belt => if (@belt_start, @belt_end) is (some(from), some(to)) { edits.drag_belt(from, to) }
+    :eraser => edits.erase(@doomed, @doomed_belts)
+    :cord => if workshop.machine.gear_at(@pointer) is some(gear) { edits.wire(gear) }
     :hand => {}
     :lens => if @is_aimed and distance(@trail[0], @pointer) < click_slop { hunt.pull(@pointer) }
   }

@@ -9,6 +9,7 @@ import ../rules/patent
 import ../rules/samples { Sample }
 import ../rules/start { Start }
 import ../state/drive
+import ../state/history
 import ../state/workshop
 import ./board
 
@@ -80,14 +81,14 @@ view HistoryButtons() {
   <IconButton
     label="Undo"
     icon={icons.undo_2}
-    disabled={not workshop.history.can_undo()}
-    on.click={workshop.step_back()}
+    disabled={not history.can_undo}
+    on.click={history.step_back()}
   />
   <IconButton
     label="Redo"
     icon={icons.redo_2}
-    disabled={not workshop.history.can_redo()}
-    on.click={workshop.step_forward()}
+    disabled={not history.can_redo}
+    on.click={history.step_forward()}
   />
 }
 

@@ -1,6 +1,7 @@
 // A line that says what has just happened, or what to try next.
 import ../rules/belting { Outcome }
 import ../rules/cords { Appliance }
+import ../state/edits
 import ../state/hunt
 import ../state/news { LineNews }
 import ../state/tools
@@ -12,7 +13,7 @@ pub view Message() {
   <div class="message">
     <p role="status">{advice()}</p>
     if hunt.is_solved {
-      <button class="primary" on.click={workshop.hide_cord()}>"Hide it again"</button>
+      <button class="primary" on.click={edits.hide_cord()}>"Hide it again"</button>
     }
   </div>
 }
