@@ -2,14 +2,14 @@ import widgets/dialog
 import widgets/toasts
 import widgets/tooltips
 import ./state/keys
-import ./state/workshop
+import ./state/start_over
 import ./views/board { Board }
 import ./views/header { Header }
 import ./views/toolbox { Toolbox }
 
 // New never replaces a drawing of the maker's own until they've said so.
-claim before workshop.start_over(_) {
-  workshop.has_own_drawing returned false or dialog.confirm returned true
+claim before start_over.replace_sheet(_) {
+  start_over.has_own_drawing returned false or dialog.confirm returned true
 }
 
 view Page() {

@@ -2,6 +2,7 @@
 import extra/undo
 import ../rules/invention { Invention }
 import ./own_sheet
+import ./visit
 import ./workshop
 
 var steps = undo.History<Invention>.new(max_steps: 200)
@@ -35,5 +36,5 @@ internal fn forget() { @steps.clear() }
 // Playing with a friend's machine never replaces the sheet that's saved.
 fn show_and_save(next: Invention) {
   workshop.show(next)
-  if not workshop.is_visiting { own_sheet.save(next) }
+  if not visit.is_visiting { own_sheet.save(next) }
 }

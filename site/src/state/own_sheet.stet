@@ -4,13 +4,14 @@ import storage
 import ../rules/invention { Invention }
 import ../rules/patent
 import ../rules/samples { Sample }
+import ./visit
 import ./workshop
 
 live slot = storage.slot<Text>(
   "invention",
   "",
   from_text: read_stored,
-  on.outside_change: workshop.follow_other_tab(),
+  on.outside_change: visit.follow_other_tab(),
 )
 
 internal live is_unreadable = @slot.is_unreadable

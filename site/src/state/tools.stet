@@ -7,6 +7,7 @@ import ./drive
 import ./edits
 import ./hunt
 import ./news
+import ./visit
 import ./workshop
 
 const click_slop = 200.0
@@ -54,7 +55,7 @@ pub live doomed_belts = if @tool == :eraser {
 }
 
 // A friend can't change the machine, or look up its secret.
-pub live offered = Tool.all.filter(each => not workshop.is_visiting or each is :hand | :lens)
+pub live offered = Tool.all.filter(each => not visit.is_visiting or each is :hand | :lens)
 
 tested claim @offered.has(@tool)
 

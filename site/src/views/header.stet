@@ -10,6 +10,8 @@ import ../rules/samples { Sample }
 import ../rules/start { Start }
 import ../state/drive
 import ../state/history
+import ../state/start_over
+import ../state/visit
 import ../state/workshop
 import ./board
 
@@ -19,9 +21,9 @@ pub view Header() {
 
   <header>
     <h1>"The " <em>"Suspicious"</em> " Gear Pen"</h1>
-    <div class="actions" class.visiting={workshop.is_visiting}>
+    <div class="actions" class.visiting={visit.is_visiting}>
       <NewMenu/>
-      if not workshop.is_visiting { <HistoryButtons/> }
+      if not visit.is_visiting { <HistoryButtons/> }
       <IconButton
         label={if drive.is_paused { "Run" } else { "Pause" }}
         icon={if drive.is_paused { icons.play } else { icons.pause }}
@@ -31,8 +33,8 @@ pub view Header() {
         <Icon name={icons.download}/>
         <span class="roomy">"Save picture"</span>
       </button>
-      if workshop.is_visiting {
-        <button class="primary" on.click={workshop.go_home()}>"Draw your own"</button>
+      if visit.is_visiting {
+        <button class="primary" on.click={visit.go_home()}>"Draw your own"</button>
       } else {
         <button class="primary" disabled={@is_blank} on.click={@is_sharing = true}>"Share"</button>
       }
@@ -46,10 +48,10 @@ view NewMenu() {
   action ask_to_start_over(start: Start) {
     skip if running
 
-    if workshop.has_own_drawing() {
+    if start_over.has_own_drawing() {
       is_agreed = await dialog.confirm(
         "Replace your drawing?",
-        detail: if workshop.is_visiting {
+        detail: if visit.is_visiting {
           "Only one sheet is kept, and yours has a drawing on it. “Draw your own” shows it."
         } else {
           "Only one sheet is kept. Share makes a link that would keep this one."
@@ -61,12 +63,12 @@ view NewMenu() {
       if not is_agreed { return }
     }
 
-    workshop.start_over(start)
+    start_over.replace_sheet(start)
   }
 
   <menus.Menu>
     view label() { "New" }
-    if workshop.visited is some(original) {
+    if visit.visited is some(original) {
       <menus.MenuItem on.click={ask_to_start_over(:copy_of(original))}>
         "A copy of this machine"
       </menus.MenuItem>

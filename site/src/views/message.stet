@@ -5,6 +5,7 @@ import ../state/edits
 import ../state/hunt
 import ../state/news { LineNews }
 import ../state/tools
+import ../state/visit
 import ../state/workshop
 
 const pen_hint = "Draw any line, and it fills with gears. Touch an old line to mesh with it."
@@ -48,7 +49,7 @@ fn of_tool() -> Text {
     :eraser if workshop.idle_count > 0 and sheet_news() is some(said) => said
     :eraser => "Click a gear or rub over several to take them out."
     :cord => "No peeking, friends. Click the gear that the cord should drive."
-    :hand if workshop.is_visiting => "They say it runs forever. Turn any gear, or hunt for a plug."
+    :hand if visit.is_visiting => "They say it runs forever. Turn any gear, or hunt for a plug."
     :hand => "Take hold of any gear, and wind it round."
     :lens => hunt_advice(hunt.pulled.last())
   }
