@@ -7,6 +7,7 @@ import ../rules/pulley { Course, travel_per_tick }
 import ../rules/sheet { height, width }
 import ../rules/wheel { are_meshed }
 import ./leather { Layer }
+import ./orientation { Orientation }
 import ./shapes { ink, pencil, steel }
 
 // How much of the desk shows round the paper.
@@ -19,18 +20,18 @@ const cord_exit = 11000
 const pale = 0.4
 
 // Only numbers and the page's own constants go into the file, so nothing needs escaping.
-pub fn svg(invention: Invention, is_upright: Bool) -> Text {
+pub fn svg(invention: Invention, orientation: Orientation) -> Text {
   (machine, driven) = (invention.machine, invention.driven_gear())
   gears = machine.gears.map(gear => cog(gear, machine.has_belt_on(gear.wheel), driven))
   belts = machine.belts.map(belt => strap(belt, machine.gears[machine.index_of(belt.from)], driven))
-  seen = shapes.seen_size(is_upright)
+  seen = orientation.size()
   (across, down) = (seen.0 + 2 * margin, seen.1 + 2 * margin)
   """
     <svg xmlns="http://www.w3.org/2000/svg" viewBox="{-margin} {-margin} {across} {down}"
       stroke-linecap="round" stroke-linejoin="round" fill-rule="evenodd">
     <title>Perpetual motion</title>
     <rect x="{-margin}" y="{-margin}" width="{across}" height="{down}" fill="#4a3423"/>
-    <g id="sheet" transform="{shapes.sheet_transform(is_upright)}">
+    <g id="sheet" transform="{orientation.transform()}">
     <path d="M{cord_exit} {height}v{height}" stroke="#1d1611" stroke-width="46"/>
     <rect width="{width}" height="{height}" rx="30" fill="#f8efd9"/>
     <path d="{shapes.frame(machine)}" stroke="#b2a288" stroke-width="64"/>
@@ -44,10 +45,10 @@ pub fn svg(invention: Invention, is_upright: Bool) -> Text {
 pub proof fn the_picture_is_the_same_wherever_the_plugs_are(
   a: Invention,
   b: Invention,
-  is_upright: Bool,
+  orientation: Orientation,
 ) {
   require a.machine == b.machine, a.driver == b.driver
-  claim svg(a, is_upright) == svg(b, is_upright)
+  claim svg(a, orientation) == svg(b, orientation)
 }
 
 fn cog(gear: Gear, has_pulley: Bool, driven: Gear?) -> Text {

@@ -15,7 +15,7 @@ fn with_strays(sample: Sample) -> Invention {
 
 test "the picture's teeth fit from the start, and still do after a day" {
   invention = with_strays(each(Sample.snail, Sample.locomotive, Sample.heart))
-  file = svg(invention, each(false, true))
+  file = svg(invention, each(Orientation.all))
   at_start = pictured_gears(file, 0)
   expect at_start.map(gear => (gear.place.0, gear.place.1, gear.teeth))
     == invention.machine.gears.map(
@@ -37,7 +37,7 @@ test "the picture's one cord comes out from under the paper at a fixed place, wh
   seed: u16,
 ) {
   invention = Invention(pack(Machine(), lines([(3000, 3000)])).machine, seed)
-  on_sheet = between(svg(invention, each(false, true)), `<g id="sheet"`, "</svg>")
+  on_sheet = between(svg(invention, each(Orientation.all)), `<g id="sheet"`, "</svg>")
   (under_paper, some(on_paper)) =
     on_sheet.cut_text(`<rect width="12000" height="7200"`) else panic("there's no paper")
   expect under_paper.split_text("<path").list().size == 2 and not on_paper.contains("#1d1611")
@@ -48,7 +48,7 @@ test "the picture's one cord comes out from under the paper at a fixed place, wh
 }
 
 test "the picture's belts travel with their pulleys, and whatever nothing drives is pale and still" {
-  file = svg(Invention(belted_pairs(), 7, driver: each(0, 1, 2)), each(false, true))
+  file = svg(Invention(belted_pairs(), 7, driver: each(0, 1, 2)), each(Orientation.all))
   expect pictured_belts(file, 0).size == 2
 
   // That's when the stitches have gone once round, and their animation starts again.

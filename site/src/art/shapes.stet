@@ -1,4 +1,5 @@
-// The outlines of gears, as SVG paths. Each is centered on the origin, with a tooth due east.
+// The outlines of gears, their frame and lines, as SVG paths. A gear's is centered on the origin,
+// with a tooth due east.
 import math { tau }
 import ../rules/machine { Machine }
 import ../rules/pulley
@@ -103,16 +104,6 @@ pub fn frame(machine: Machine) -> Text {
   }
 
   path
-}
-
-// The sheet's width and height as it's seen. An upright sheet has had a quarter turn clockwise.
-pub fn seen_size(is_upright: Bool) -> (Int, Int) {
-  if is_upright { (sheet.height, sheet.width) } else { (sheet.width, sheet.height) }
-}
-
-// The transform from the sheet's own coordinates to where things are seen.
-pub fn sheet_transform(is_upright: Bool) -> Text {
-  if is_upright { "translate({sheet.height} 0) rotate(90)" } else { "rotate(0)" }
 }
 
 pub fn line(points: [Point]) -> Text {

@@ -54,7 +54,11 @@ pub fn pictured_size(file: Str) -> (F64, F64) {
 pub fn pictured_axles(file: Str) -> List<Point> {
   expect file.contains(`viewBox="-200 -200 `)
   axles = pictured_gears(file, 0).map(gear => sheet.point(F64(gear.place.0), F64(gear.place.1)))
-  transform = between(file, `<g id="sheet" transform="`, `"`)
+  axles.map(axle => transformed(axle, between(file, `<g id="sheet" transform="`, `"`)))
+}
+
+// Where a browser would draw a place, under a rotation that may follow a translation.
+pub fn transformed(place: Point, transform: Str) -> Point {
   angle = number_between(transform, "rotate(", ")").to_radians()
   shift = if transform.starts_with("translate(") {
     numbers_in(between(transform, "(", ")"))
@@ -62,10 +66,7 @@ pub fn pictured_axles(file: Str) -> List<Point> {
     [0.0, 0.0]
   }
 
-  axles.map(
-    axle => sheet.point(shift[0], shift[1])
-      + sheet.polar(axle.length(), axle.y.atan2(axle.x) + angle)
-  )
+  sheet.point(shift[0], shift[1]) + sheet.polar(place.length(), place.y.atan2(place.x) + angle)
 }
 
 // The belts of a saved picture, once it has run for some milliseconds.

@@ -2,6 +2,7 @@
 import widgets/shortcuts { Command }
 import ../rules/sheet { Point, height, point, width }
 import ./history
+import ./screen
 import ./tools
 
 type Shortcut = back | forward | abandon
@@ -23,15 +24,12 @@ pub fn run_shortcut(event: KeyEvent) {
   }
 }
 
-// The arrows go by the screen, so they allow for the quarter turn of an upright sheet.
-pub fn steer(event: KeyEvent, is_upright: Bool) {
-  right = if is_upright { point(0.0, -1.0) } else { point(1.0, 0.0) }
-  down = if is_upright { point(1.0, 0.0) } else { point(0.0, 1.0) }
+pub fn steer(event: KeyEvent) {
   match event.key {
-    "ArrowLeft" => nudge(-right)
-    "ArrowRight" => nudge(right)
-    "ArrowUp" => nudge(-down)
-    "ArrowDown" => nudge(down)
+    "ArrowLeft" => nudge(point(-1.0, 0.0))
+    "ArrowRight" => nudge(point(1.0, 0.0))
+    "ArrowUp" => nudge(point(0.0, -1.0))
+    "ArrowDown" => nudge(point(0.0, 1.0))
     " " if event.repeat => {}
     " " if tools.is_pressed => tools.release(:keyboard)
     " " => tools.press(:keyboard, tools.pointer)
@@ -41,7 +39,8 @@ pub fn steer(event: KeyEvent, is_upright: Bool) {
   event.prevent_default()
 }
 
-fn nudge(direction: Point) {
-  moved = tools.pointer + direction * 200.0
+// The arrows go by the screen, whichever way up the sheet is.
+fn nudge(seen: Point) {
+  moved = tools.pointer + screen.orientation.sheet_direction(seen) * 200.0
   tools.move_to(:keyboard, moved.max(point(0.0, 0.0)).min(point(F64(width), F64(height))))
 }

@@ -1,40 +1,25 @@
 // The sheet on the desk. It passes the pointer on to the tools, in the sheet's own coordinates.
-import ../art/shapes
-import ../rules/sheet { Point, height, width }
-import ../state/keys
-import ../state/tools
+import ../rules/sheet { Point }
 import ../state/hunt
+import ../state/keys
+import ../state/screen
+import ../state/tools
 import ../state/workshop
 import ./belts
 import ./gears
 import ./underside
 
-// In a tall window the sheet gets a quarter turn, so that it can fill a phone's screen.
-pub var is_upright = false
-
-task follow_orientation {
-  loop {
-    @is_upright = Window.matches_media("(orientation: portrait)")
-    await Window.wait_for(["resize"])
-  }
-}
-
 fn locate(event: PointerEvent) -> Point {
-  (across, down) = (event.x / event.width, event.y / event.height)
-  if @is_upright {
-    return sheet.point(down * F64(width), (1.0 - across) * F64(height))
-  }
-
-  sheet.point(across * F64(width), down * F64(height))
+  screen.orientation.sheet_place(event.x / event.width, event.y / event.height)
 }
 
 pub view Board() {
-  live seen = shapes.seen_size(@is_upright)
+  live seen = screen.orientation.size()
 
   <div class="desk">
     <div
       class="paper"
-      class.upright={@is_upright}
+      class.upright={screen.orientation == :upright}
       class.unlit={hunt.pulled.has(:lamp) and not hunt.is_solved}
     >
       <svg
@@ -45,13 +30,13 @@ pub view Board() {
         role="application"
         aria-label="The sheet. The arrow keys move the tool, and Space presses or lifts it."
         tabindex="0"
-        on.keydown={keys.steer(event, @is_upright)}
+        on.keydown={keys.steer(event)}
         on.pointerdown={if event.button == 0 { tools.press(:pointing(event.id), locate(event)) }}
         on.pointermove={tools.move_to(:pointing(event.id), locate(event))}
         on.pointerup={tools.release(:pointing(event.id))}
         on.pointercancel={if tools.is_held_by(:pointing(event.id)) { tools.cancel() }}
       >
-        <g transform={shapes.sheet_transform(@is_upright)}>
+        <g transform={screen.orientation.transform()}>
           <gears.Gears/>
           if tools.tool == :pen and tools.is_pressed { <gears.Sketch/> }
           if tools.belt_start is some(start) { <belts.Dragged start={start}/> }

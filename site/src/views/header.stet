@@ -10,10 +10,10 @@ import ../rules/samples { Sample }
 import ../rules/start { Start }
 import ../state/drive
 import ../state/history
+import ../state/screen
 import ../state/start_over
 import ../state/visit
 import ../state/workshop
-import ./board
 
 pub view Header() {
   var is_sharing = false
@@ -99,7 +99,7 @@ view IconButton(label: Str, icon: icons.Drawing, ...button) {
 }
 
 fn save_picture() {
-  svg = picture.svg(workshop.invention, board.is_upright)
+  svg = picture.svg(workshop.invention, screen.orientation)
   Files.download(File([svg], "perpetual-motion.svg", type: "image/svg+xml"))
   toasts.show("Saved. Open it in a browser to see it run.")
 }
