@@ -1,6 +1,6 @@
 // Joins the end of a chain to a gear in its way. The last few gears are taken back, many other ways
 // to span the distance are ranked by how well they suit the line, and the machine is offered each.
-import ./chain { Link }
+import ./chain { Stage }
 import ./machine { Machine, Refusal }
 import ./sheet { bearing, distance, polar }
 import ./stroke { Stroke }
@@ -23,12 +23,12 @@ const swings = [0.0, 0.12, -0.12, 0.25, -0.25, 0.45, -0.45, 0.7, -0.7]
 // `is_recounted` says that a better fit would have jammed, having an odd number of gears.
 pub data Bridge { machine: Machine, closes_loop: Bool, is_recounted: Bool }
 
-// A way to go on from the chain's link number `base`.
+// A way to go on from the chain's stage number `base`.
 data Plan { base: Size, wheels: List<Wheel>, cost: F64 }
 
 // The targets are by the stroke's point `until`.
-pub fn build(links: [Link], targets: [Size], stroke: Stroke, until: Size) -> Bridge? {
-  recent = links[max(0, links.size - 1 - most_taken_back)..]
+pub fn build(stages: [Stage], targets: [Size], stroke: Stroke, until: Size) -> Bridge? {
+  recent = stages[max(0, stages.size - 1 - most_taken_back)..]
   stretch = stroke.part(recent[0].at, until)
   if best_bridge(recent, targets, stretch) is some(bridge) { return bridge }
 
@@ -41,10 +41,10 @@ pub fn build(links: [Link], targets: [Size], stroke: Stroke, until: Size) -> Bri
   none
 }
 
-fn best_bridge(links: [Link], targets: [Size], stretch: Stroke) -> Bridge? {
+fn best_bridge(stages: [Stage], targets: [Size], stretch: Stroke) -> Bridge? {
   var is_recounted = false
-  for plan in plans(links, targets, stretch).sorted_by(plan => plan.cost) {
-    base = links[plan.base].machine
+  for plan in plans(stages, targets, stretch).sorted_by(plan => plan.cost) {
+    base = stages[plan.base].machine
     machine = extended(base, plan.wheels) catch refusal {
       if refusal == :odd_loop { is_recounted = true }
       continue
@@ -71,17 +71,17 @@ fn extended(take machine: Machine, wheels: [Wheel]) -> Machine {
   machine
 }
 
-fn plans(links: [Link], targets: [Size], stretch: Stroke) -> List<Plan> {
+fn plans(stages: [Stage], targets: [Size], stretch: Stroke) -> List<Plan> {
   var found = List<Plan>()
   var kept_cost = 0.0
-  for base, link in links {
-    kept_cost += misfit([link.wheel()], stretch) else 0.0
+  for base, stage in stages {
+    kept_cost += misfit([stage.wheel()], stretch) else 0.0
     for target in targets {
-      if target >= link.machine.gears.size or link.machine.are_close_kin(link.tip, target) {
+      if target >= stage.machine.gears.size or stage.machine.are_close_kin(stage.tip, target) {
         continue
       }
 
-      for wheels in spans(link.wheel(), link.machine.gears[target].wheel) {
+      for wheels in spans(stage.wheel(), stage.machine.gears[target].wheel) {
         cost = misfit(wheels, stretch) else continue
         found.push(Plan { base, wheels, cost: kept_cost + cost })
       }

@@ -4,11 +4,11 @@ import ./sheet { Point, bearing, distance, polar }
 import ./stroke { Stroke }
 import ./wheel { Teeth, Wheel, max_teeth, mesh_distance, min_teeth, radius_per_tooth }
 
-// A machine at one moment of packing. Its gear `tip` is the chain's latest, and sits by the
-// stroke's point `at`.
-pub data Link { machine: Machine, tip: Size, at: Size }
+// The machine at one stage of a chain's growth, which is kept so that gears can be taken back. Its
+// gear `tip` is the chain's latest, and sits by the stroke's point `at`.
+pub data Stage { machine: Machine, tip: Size, at: Size }
 
-pub fn Link.wheel(self) -> Wheel { @machine.gears[@tip].wheel }
+pub fn Stage.wheel(self) -> Wheel { @machine.gears[@tip].wheel }
 
 // Gears of one size would all turn alike, so successive ones give up this share of their room.
 const percent_smaller = [0, 30, 8, 22, 0, 35, 15]
@@ -17,26 +17,26 @@ const percent_smaller = [0, 30, 8, 22, 0, 35, 15]
 const swings = [0.0, 0.2, -0.2, 0.4, -0.4, 0.7, -0.7]
 
 // Starts a chain on open paper. Its first gear leaves room for a second, or else is the smallest.
-pub fn plant(machine: Machine, stroke: Stroke, at: Size) -> Link? {
+pub fn plant(machine: Machine, stroke: Stroke, at: Size) -> Stage? {
   for teeth in reverse min_teeth..=stroke.room[at] {
-    link = link_at(machine, stroke.points[at], teeth, at) else continue
-    if teeth == min_teeth or link.next(stroke) is not none { return link }
+    stage = stage_at(machine, stroke.points[at], teeth, at) else continue
+    if teeth == min_teeth or stage.next(stroke) is not none { return stage }
   }
 
   none
 }
 
 // Starts a chain from a gear that's already there.
-pub fn Link.sprout(self, stroke: Stroke, largest: Teeth = max_teeth) -> Link? {
+pub fn Stage.sprout(self, stroke: Stroke, largest: Teeth = max_teeth) -> Stage? {
   for swing in swings {
-    if @next(stroke, swing: swing, largest: largest) is some(link) { return link }
+    if @next(stroke, swing: swing, largest: largest) is some(stage) { return stage }
   }
 
   none
 }
 
 // Adds the largest gear that suits the line ahead, and that the machine accepts.
-pub fn Link.next(self, stroke: Stroke, swing: F64 = 0.0, largest: Teeth = max_teeth) -> Link? {
+pub fn Stage.next(self, stroke: Stroke, swing: F64 = 0.0, largest: Teeth = max_teeth) -> Stage? {
   axle = @wheel().center()
   edge = stroke.leaves_circle(@at, axle, mesh_distance(@wheel().teeth, min_teeth))
   percent = 100 - percent_smaller[@machine.gears.size % percent_smaller.size]
@@ -45,24 +45,24 @@ pub fn Link.next(self, stroke: Stroke, swing: F64 = 0.0, largest: Teeth = max_te
     room = stroke.least_room(edge else at, at)
     if teeth > max(min_teeth, room * percent / 100) { continue }
     offset = polar(mesh_distance(@wheel().teeth, teeth), bearing(axle, stroke.points[at]) + swing)
-    if link_at(@machine, axle + offset, teeth, at) is some(link) { return link }
+    if stage_at(@machine, axle + offset, teeth, at) is some(stage) { return stage }
   }
 
   none
 }
 
-// The chain that follows from this link up to the point `until`, with no gear over `largest`.
-pub fn Link.relaid(self, stroke: Stroke, until: Size, largest: Teeth) -> List<Link> {
-  var links: List<Link> = [self]
-  while links[links.size - 1].sprout(stroke, largest: largest) is some(link) and link.at < until {
-    links.push(link)
+// The chain that follows from this stage up to the point `until`, with no gear over `largest`.
+pub fn Stage.relaid(self, stroke: Stroke, until: Size, largest: Teeth) -> List<Stage> {
+  var stages: List<Stage> = [self]
+  while stages[stages.size - 1].sprout(stroke, largest: largest) is some(stage) and stage.at < until {
+    stages.push(stage)
   }
 
-  links
+  stages
 }
 
 // Where on the line the next gear's axle would be. It may be a little past the end.
-fn Link.seat(self, stroke: Stroke, teeth: Teeth) -> Size? {
+fn Stage.seat(self, stroke: Stroke, teeth: Teeth) -> Size? {
   axle = @wheel().center()
   needed = mesh_distance(@wheel().teeth, teeth)
   if stroke.leaves_circle(@at, axle, needed) is some(at) { return at }
@@ -71,7 +71,7 @@ fn Link.seat(self, stroke: Stroke, teeth: Teeth) -> Size? {
   if @at < end and overhang <= F64(min_teeth * radius_per_tooth) { end } else { none }
 }
 
-fn link_at(machine: Machine, center: Point, teeth: Teeth, at: Size) -> Link? {
+fn stage_at(machine: Machine, center: Point, teeth: Teeth, at: Size) -> Stage? {
   grown = machine.plus_wheel(try Wheel.at(center, teeth)) catch _ { return none }
-  Link { machine: grown, tip: machine.gears.size, at }
+  Stage { machine: grown, tip: machine.gears.size, at }
 }

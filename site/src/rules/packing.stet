@@ -1,7 +1,7 @@
 // Fills a line with gears. It walks along the line, passes over the gears that are there already,
 // grows a chain wherever it comes to open paper, and joins that to whatever it runs into.
 import ./bridge
-import ./chain { Link }
+import ./chain { Stage }
 import ./machine { Machine }
 import ./sheet { Point, distance }
 import ./stroke { Stroke }
@@ -40,7 +40,7 @@ type Packer {
   // How far along the stroke the walk has come.
   at: Size = 0,
   // The latest chain, or just the old gear that the line last passed over.
-  links: List<Link> = [],
+  stages: List<Stage> = [],
   joins: List<Meeting> = [],
   gaps: List<Gap> = [],
 }
@@ -94,23 +94,23 @@ fn Packer.step(edit self) {
     @grow_chain()
   } else {
     // Well off the sheet the chain ends, so there's nothing to join where the line comes back.
-    @links = []
+    @stages = []
   }
 }
 
 // Whether the chain ends in a gear that's meshed on one side only, or not at all.
 fn Packer.has_loose_end(self) -> Bool {
-  @links.size > 1 or (@links is [only] and @machine.neighbors(only.tip).is_empty())
+  @stages.size > 1 or (@stages is [only] and @machine.neighbors(only.tip).is_empty())
 }
 
 // Whether no meshes lead from the chain to this gear, though a belt may.
 fn Packer.is_foreign(self, gear: Size) -> Bool {
-  @links.last() is some(last) and @machine.gears[last.tip].cluster != @machine.gears[gear].cluster
+  @stages.last() is some(last) and @machine.gears[last.tip].cluster != @machine.gears[gear].cluster
 }
 
 // Whether joining the chain to this gear would be a new connection.
 fn Packer.is_stranger(self, gear: Size) -> Bool {
-  @links.last() is some(last) and not @machine.are_close_kin(last.tip, gear)
+  @stages.last() is some(last) and not @machine.are_close_kin(last.tip, gear)
 }
 
 fn Packer.stranger_near(self, point: Point) -> Size? {
@@ -119,11 +119,11 @@ fn Packer.stranger_near(self, point: Point) -> Size? {
 
 fn Packer.pass_by(edit self, gear: Size, point: Point) {
   is_inside = @machine.gear_at(point) == gear
-  has_left_tip = is_inside and @links.last()?.tip != gear
+  has_left_tip = is_inside and @stages.last()?.tip != gear
   if @is_stranger(gear) {
     if is_inside { @meet(gear) }
   } else if has_left_tip or not @has_loose_end() {
-    @links = [Link { machine: @machine, tip: gear, at: @at }]
+    @stages = [Stage { machine: @machine, tip: gear, at: @at }]
   }
 }
 
@@ -131,10 +131,10 @@ fn Packer.pass_by(edit self, gear: Size, point: Point) {
 fn Packer.meet(edit self, target: Size) {
   nearest = copy @machine.gears[target]
   @at = @stroke.approach(@at, nearest.wheel.center())
-  is_own_train = @machine.gears[@links[@links.size - 1].tip].train == nearest.train
+  is_own_train = @machine.gears[@stages[@stages.size - 1].tip].train == nearest.train
   choices = [target] + @machine.neighbors(target)
   var tip = target
-  if not @is_sketching and bridge.build(@links, choices, @stroke, @at) is some(built) {
+  if not @is_sketching and bridge.build(@stages, choices, @stroke, @at) is some(built) {
     @machine = built.machine
 
     // The chain may have been in that train only by a gear that the bridge took back.
@@ -145,29 +145,29 @@ fn Packer.meet(edit self, target: Size) {
 
     // If the target is off to one side, the line is now on the join itself.
     if @machine.gear_at(@stroke.points[@at]) is some(gear)
-        and gear >= @links[0].machine.gears.size {
+        and gear >= @stages[0].machine.gears.size {
       tip = gear
     }
   } else {
     @leave_gap(target)
   }
 
-  @links = [Link { machine: @machine, tip, at: @at }]
+  @stages = [Stage { machine: @machine, tip, at: @at }]
 }
 
 fn Packer.leave_gap(edit self, target: Size) {
   beyond = copy @machine.gears[target].wheel
-  while @links.size > 1 and gap_between(@links[@links.size - 1].wheel(), beyond) < least_gap {
-    shorter = copy @links[@links.size - 2]
+  while @stages.size > 1 and gap_between(@stages[@stages.size - 1].wheel(), beyond) < least_gap {
+    shorter = copy @stages[@stages.size - 2]
     if bridge.leaves_bare(shorter.machine, @stroke.part(shorter.at, @at)) { break }
-    _ = @links.pop()
+    _ = @stages.pop()
     @machine = shorter.machine
 
     // What's left of a tiny loop is just a bend.
     if not @is_stranger(target) { return }
   }
 
-  last = @links[@links.size - 1]
+  last = @stages[@stages.size - 1]
   @gaps.push(Gap {
     from: last.tip,
     to: target,
@@ -184,30 +184,30 @@ fn middle_between(a: Wheel, b: Wheel) -> Point {
 }
 
 fn Packer.grow_chain(edit self) {
-  var links = @first_links()
-  if links.is_empty() { return }
+  var stages = @first_stages()
+  if stages.is_empty() { return }
 
   // The line can't go on from another cluster until it has been joined to that.
-  if links is [root, _] and @is_foreign(root.tip) {
+  if stages is [root, _] and @is_foreign(root.tip) {
     @meet(root.tip)
     return
   }
 
-  while links[links.size - 1].next(@stroke) is some(link) { links.push(link) }
-  @machine = links[links.size - 1].machine
-  @at = links[links.size - 1].at
-  @links = links
+  while stages[stages.size - 1].next(@stroke) is some(stage) { stages.push(stage) }
+  @machine = stages[stages.size - 1].machine
+  @at = stages[stages.size - 1].at
+  @stages = stages
 }
 
-// A chain starts from an old gear if there's one nearby, and that gear is then its first link.
-fn Packer.first_links(self) -> List<Link> {
+// A chain starts from an old gear if there's one nearby, and that gear is then its first stage.
+fn Packer.first_stages(self) -> List<Stage> {
   nearby =
-    @machine.gears_near(@stroke.points[@at], if @links.is_empty() { snap } else { long_snap })
+    @machine.gears_near(@stroke.points[@at], if @stages.is_empty() { snap } else { long_snap })
   for tip in nearby {
-    root = Link { machine: @machine, tip, at: @at }
-    if root.sprout(@stroke) is some(link) { return [root, link] }
+    root = Stage { machine: @machine, tip, at: @at }
+    if root.sprout(@stroke) is some(stage) { return [root, stage] }
   }
 
-  if nearby.is_empty() and chain.plant(@machine, @stroke, @at) is some(link) { return [link] }
+  if nearby.is_empty() and chain.plant(@machine, @stroke, @at) is some(stage) { return [stage] }
   []
 }
