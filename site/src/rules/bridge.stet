@@ -2,6 +2,7 @@
 // to span the distance are ranked by how well they suit the line, and the machine is offered each.
 import ./chain { Stage }
 import ./machine { Machine, Refusal }
+import ./meeting { Meeting }
 import ./sheet { bearing, distance, polar }
 import ./stroke { Stroke }
 import ./wheel { Teeth, Wheel, are_apart, are_meshed, max_teeth, mesh_distance, min_teeth }
@@ -20,45 +21,57 @@ const most_bare = 380.0
 
 const swings = [0.0, 0.12, -0.12, 0.25, -0.25, 0.45, -0.45, 0.7, -0.7]
 
-// `is_recounted` says that a better fit would have jammed, having an odd number of gears.
-pub data Bridge { machine: Machine, closes_loop: Bool, is_recounted: Bool }
+pub data Bridge { machine: Machine, meeting: Meeting }
 
 // A way to go on from the chain's stage number `base`.
 data Plan { base: Size, wheels: List<Wheel>, cost: F64 }
 
-// The targets are by the stroke's point `until`.
-pub fn build(stages: [Stage], targets: [Size], stroke: Stroke, until: Size) -> Bridge? {
+// The target is by the stroke's point `until`. The bridge may end at one of its neighbors instead.
+pub fn build(stages: [Stage], target: Size, stroke: Stroke, until: Size) -> Bridge? {
+  end = stages[stages.size - 1]
   recent = stages[max(0, stages.size - 1 - most_taken_back)..]
   stretch = stroke.part(recent[0].at, until)
-  if best_bridge(recent, targets, stretch) is some(bridge) { return bridge }
+  if best_bridge(recent, end, target, stretch) is some(bridge) { return bridge }
 
-  // With smaller gears, there are more ways for the count to come out even.
+  // With smaller gears, there are more ways to get a count that won't jam.
   for largest in fallback_sizes {
     finer = recent[0].relaid(stroke, until, largest)
-    if best_bridge(finer, targets, stretch) is some(bridge) { return bridge }
+    if best_bridge(finer, end, target, stretch) is some(bridge) { return bridge }
   }
 
   none
 }
 
-fn best_bridge(stages: [Stage], targets: [Size], stretch: Stroke) -> Bridge? {
-  var is_recounted = false
+// A bridge goes on from one of `stages`. `end` is where the chain had got to when it met the
+// target.
+fn best_bridge(stages: [Stage], end: Stage, target: Size, stretch: Stroke) -> Bridge? {
+  targets = [target] + end.machine.neighbors(target)
+  var better_would_jam = false
   for plan in plans(stages, targets, stretch).sorted_by(plan => plan.cost) {
     base = stages[plan.base].machine
     machine = extended(base, plan.wheels) catch refusal {
-      if refusal == :odd_loop { is_recounted = true }
+      if refusal == :odd_loop { better_would_jam = true }
       continue
     }
 
     if leaves_bare(machine, stretch) { continue }
-    return Bridge { machine, closes_loop: meets_a_train_twice(base, plan.wheels), is_recounted }
+    if not closes_loop(end, target, base, plan.wheels) {
+      return Bridge { machine, meeting: :linked }
+    }
+
+    return Bridge { machine, meeting: if better_would_jam { :recounted } else { :closed } }
   }
 
   none
 }
 
-fn meets_a_train_twice(machine: Machine, wheels: [Wheel]) -> Bool {
-  met = wheels.flat_map(wheel => machine.gears.filter(gear => are_meshed(gear.wheel, wheel)))
+// Whether adding `wheels` to `base` leads the chain round to its own train, by meshes or belts.
+fn closes_loop(end: Stage, target: Size, base: Machine, wheels: [Wheel]) -> Bool {
+  if end.machine.gears[end.tip].train != end.machine.gears[target].train { return false }
+
+  // The chain may have been in that train only by a gear that has been taken back. So two of the
+  // new meshes also have to be with one train of what's left.
+  met = wheels.flat_map(wheel => base.gears.filter(gear => are_meshed(gear.wheel, wheel)))
   Set.of(met.map(gear => gear.train)).size < met.size
 }
 

@@ -54,7 +54,8 @@ pub fn Stage.next(self, stroke: Stroke, swing: F64 = 0.0, largest: Teeth = max_t
 // The chain that follows from this stage up to the point `until`, with no gear over `largest`.
 pub fn Stage.relaid(self, stroke: Stroke, until: Size, largest: Teeth) -> List<Stage> {
   var stages: List<Stage> = [self]
-  while stages[stages.size - 1].sprout(stroke, largest: largest) is some(stage) and stage.at < until {
+  while stages[stages.size - 1].sprout(stroke, largest: largest) is some(stage)
+      and stage.at < until {
     stages.push(stage)
   }
 

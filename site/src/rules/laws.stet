@@ -4,7 +4,7 @@ import ./belt { Belt }
 import ./gear { Gear }
 import ./invention { Invention }
 import ./linkage { Chain, are_joined, are_linked, is_chain, leads }
-import ./machine { Machine, closes_loop, is_part_of, is_unmoved }
+import ./machine { Machine, meshes_twice_with_a_train, is_part_of, is_unmoved }
 import ./motion { Motion, have_same_leads }
 import ./wheel { Wheel, are_meshed }
 
@@ -118,7 +118,7 @@ pub proof fn a_wheel_that_closes_no_loop_is_accepted(machine: Machine, wheel: Wh
 
   require every later in 0..machine.gears.size {
     every earlier in 0..later {
-      not closes_loop(wheel, machine.gears[earlier], machine.gears[later])
+      not meshes_twice_with_a_train(wheel, machine.gears[earlier], machine.gears[later])
     }
   }
 

@@ -98,8 +98,8 @@ pub spec fn is_part_of(part: Machine, whole: Machine) -> Bool {
   }
 }
 
-// Whether a new wheel would mesh with both of these, and so close a loop through their train.
-pub spec fn closes_loop(wheel: Wheel, a: Gear, b: Gear) -> Bool {
+// Whether a new wheel would mesh with both of these, and they're in one train already.
+pub spec fn meshes_twice_with_a_train(wheel: Wheel, a: Gear, b: Gear) -> Bool {
   a.train == b.train and are_meshed(a.wheel, wheel) and are_meshed(b.wheel, wheel)
 }
 
@@ -119,13 +119,13 @@ pub spec fn is_fair(refusal: Refusal, gears: [Gear], gear: Gear) -> Bool {
     }
     :odd_loop => any later in 0..gears.size {
       any earlier in 0..later {
-        closes_loop(gear.wheel, gears[earlier], gears[later])
+        meshes_twice_with_a_train(gear.wheel, gears[earlier], gears[later])
           and gears[earlier].spin != gears[later].spin
       }
     }
     :clashing_teeth => any later in 0..gears.size {
       any earlier in 0..later {
-        closes_loop(gear.wheel, gears[earlier], gears[later])
+        meshes_twice_with_a_train(gear.wheel, gears[earlier], gears[later])
           and gears[earlier].cluster == gears[later].cluster
           and would_clash(gear, gears[earlier], gears[later])
       }
@@ -204,7 +204,7 @@ pub fn Machine.plus(self, gear: Gear) -> Machine {
     if gears[i].spin == added.spin { fail Refusal.odd_loop }
     prove if not teeth_fit(gears[i], added) {
       first_contact(@gears, i, :cluster, @gears[i].cluster, added.wheel) is some(earlier)
-        and closes_loop(gear.wheel, @gears[earlier], @gears[i])
+        and meshes_twice_with_a_train(gear.wheel, @gears[earlier], @gears[i])
         and would_clash(gear, @gears[earlier], @gears[i])
     }
 

@@ -3,6 +3,7 @@
 import ./bridge
 import ./chain { Stage }
 import ./machine { Machine }
+import ./meeting { Meeting }
 import ./sheet { Point, distance }
 import ./stroke { Stroke }
 import ./wheel { Wheel, clearance, min_teeth, radius_per_tooth, tooth_reach }
@@ -20,10 +21,6 @@ const long_snap = 500.0
 // would leave the line bare.
 const least_gap = 140.0
 
-// What came of a line running into a gear. A loop is `recounted` if it was closed with another
-// number of gears than would have fitted best.
-pub type Meeting = linked | closed | recounted | gap(Point)
-
 pub data Packed { machine: Machine, meetings: List<Meeting> = [] }
 
 // Where the line couldn't get from one gear to another. `detour` is the number of meshes that led
@@ -39,7 +36,8 @@ type Packer {
   is_sketching: Bool = false,
   // How far along the stroke the walk has come.
   at: Size = 0,
-  // The latest chain, or just the old gear that the line last passed over.
+  // The latest chain, or just the old gear that the line last passed over. The last stage has the
+  // machine as it is now.
   stages: List<Stage> = [],
   joins: List<Meeting> = [],
   gaps: List<Gap> = [],
@@ -129,19 +127,11 @@ fn Packer.pass_by(edit self, gear: Size, point: Point) {
 
 // Joins the chain to this gear or one of its neighbors, and goes on from there.
 fn Packer.meet(edit self, target: Size) {
-  nearest = copy @machine.gears[target]
-  @at = @stroke.approach(@at, nearest.wheel.center())
-  is_own_train = @machine.gears[@stages[@stages.size - 1].tip].train == nearest.train
-  choices = [target] + @machine.neighbors(target)
+  @at = @stroke.approach(@at, @machine.gears[target].wheel.center())
   var tip = target
-  if not @is_sketching and bridge.build(@stages, choices, @stroke, @at) is some(built) {
+  if not @is_sketching and bridge.build(@stages, target, @stroke, @at) is some(built) {
     @machine = built.machine
-
-    // The chain may have been in that train only by a gear that the bridge took back.
-    is_loop = is_own_train and built.closes_loop
-    @joins.push(
-      if not is_loop { :linked } else if built.is_recounted { :recounted } else { :closed }
-    )
+    @joins.push(built.meeting)
 
     // If the target is off to one side, the line is now on the join itself.
     if @machine.gear_at(@stroke.points[@at]) is some(gear)

@@ -1,7 +1,7 @@
 // The news of what the pen and the belt have done, and how long it lasts. views/message.stet puts
 // it into words.
 import ../rules/belting { Outcome }
-import ../rules/packing { Meeting }
+import ../rules/meeting { Meeting }
 
 pub data LineNews { meetings: List<Meeting> = [], found_no_room: Bool = false }
 

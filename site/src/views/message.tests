@@ -3,7 +3,7 @@ import test_tabs { BrowserTab, css }
 import ../helpers/measuring { contacts }
 import ../helpers/reading { drawn_gears, gear_count, message }
 import ../helpers/steps { blank_sheet, drag, draw_idle_loop, find_plug, hold }
-import ../rules/packing { Meeting }
+import ../rules/meeting { Meeting }
 import ../rules/sheet { point }
 
 with test_tabs
