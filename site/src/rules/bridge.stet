@@ -90,9 +90,7 @@ fn plans(stages: [Stage], targets: [Size], stretch: Stroke) -> List<Plan> {
   for base, stage in stages {
     kept_cost += misfit([stage.wheel()], stretch) else 0.0
     for target in targets {
-      if target >= stage.machine.gears.size or stage.machine.are_close_kin(stage.tip, target) {
-        continue
-      }
+      if target >= stage.machine.gears.size or stage.is_close_kin(target) { continue }
 
       for wheels in spans(stage.wheel(), stage.machine.gears[target].wheel) {
         cost = misfit(wheels, stretch) else continue

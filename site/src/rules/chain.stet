@@ -2,13 +2,20 @@
 import ./machine { Machine }
 import ./sheet { Point, bearing, distance, polar }
 import ./stroke { Stroke }
-import ./wheel { Teeth, Wheel, max_teeth, mesh_distance, min_teeth, radius_per_tooth }
+import ./wheel { Teeth, Wheel, are_meshed, max_teeth, mesh_distance, min_teeth, radius_per_tooth }
 
 // The machine at one stage of a chain's growth, which is kept so that gears can be taken back. Its
 // gear `tip` is the chain's latest, and sits by the stroke's point `at`.
 pub data Stage { machine: Machine, tip: Size, at: Size }
 
 pub fn Stage.wheel(self) -> Wheel { @machine.gears[@tip].wheel }
+
+// Whether a gear is the tip, meshes with it, or has a neighbor in common with it.
+pub fn Stage.is_close_kin(self, gear: Size) -> Bool {
+  gear == @tip or @machine.neighbors(@tip).any(next => {
+    next == gear or are_meshed(@machine.gears[next].wheel, @machine.gears[gear].wheel)
+  })
+}
 
 // Gears of one size would all turn alike, so successive ones give up this share of their room.
 const percent_smaller = [0, 30, 8, 22, 0, 35, 15]

@@ -427,22 +427,6 @@ pub fn Machine.neighbors(self, index: Size) -> List<Size> {
   found
 }
 
-// Whether two gears are the same, are meshed, or have a neighbor in common.
-pub fn Machine.are_close_kin(self, a: Size, b: Size) -> Bool {
-  a == b or @neighbors(a).any(next => next == b or are_meshed(@gears[next].wheel, @gears[b].wheel))
-}
-
-// How many meshes lead from one gear to another by the shortest way, unless that's over `most`.
-pub fn Machine.meshes_between(self, from: Size, to: Size, most: Int) -> Int? {
-  var reached: List<Size> = [from]
-  for meshes in 0..=most {
-    if reached.has(to) { return meshes }
-    reached = reached.flat_map(gear => @neighbors(gear))
-  }
-
-  none
-}
-
 // The gears whose teeth come within `reach` of a point, with the nearest first.
 pub fn Machine.gears_near(self, point: Point, reach: F64) -> List<Size> {
   var found = List<Size>()

@@ -2,9 +2,10 @@
 // grows a chain wherever it comes to open paper, and joins that to whatever it runs into.
 import ./bridge
 import ./chain { Stage }
+import ./gap { Gap, gap_between }
 import ./machine { Machine }
 import ./meeting { Meeting }
-import ./sheet { Point, distance }
+import ./sheet { Point }
 import ./stroke { Stroke }
 import ./wheel { Wheel, clearance, min_teeth, radius_per_tooth, tooth_reach }
 
@@ -22,13 +23,6 @@ const long_snap = 500.0
 const least_gap = 140.0
 
 pub data Packed { machine: Machine, meetings: List<Meeting> = [] }
-
-// Where the line couldn't get from one gear to another. `detour` is the number of meshes that led
-// between them at the time, if that was only a few.
-data Gap { from: Size, to: Size, middle: Point, detour: Int? }
-
-// In meshes. A join has up to two gears of its own, and may end at a neighbor of the gear it met.
-const longest_join = 4
 
 type Packer {
   stroke: Stroke,
@@ -65,23 +59,6 @@ fn Packer.walk(edit self) {
   }
 }
 
-// Other gears may be in the way of a join, or may since have made one just beside the gap.
-fn Gap.is_open(self, machine: Machine) -> Bool {
-  machine.gear_at(@middle) is none and machine.meshes_between(@from, @to, longest_join) == @detour
-}
-
-// A loop through a belt that's still unclosed always gets a mark. If a gear lies across the gap,
-// that goes between it and the nearest one of the other side.
-fn Gap.mark(self, machine: Machine) -> Point? {
-  if @is_open(machine) { return @middle }
-  (from, to) = (machine.gears[@from], machine.gears[@to])
-  if from.train != to.train or from.cluster == to.cluster { return none }
-  in_the_way = machine.gears[try machine.gear_at(@middle)]
-  others = machine.gears.filter(gear => gear.cluster != in_the_way.cluster)
-  nearest = try others.min_by(gear => gap_between(in_the_way.wheel, gear.wheel))
-  middle_between(in_the_way.wheel, nearest.wheel)
-}
-
 fn Packer.step(edit self) {
   point = @stroke.points[@at]
   if @has_loose_end() and @stranger_near(point) is some(gear) {
@@ -108,7 +85,7 @@ fn Packer.is_foreign(self, gear: Size) -> Bool {
 
 // Whether joining the chain to this gear would be a new connection.
 fn Packer.is_stranger(self, gear: Size) -> Bool {
-  @stages.last() is some(last) and not @machine.are_close_kin(last.tip, gear)
+  @stages.last() is some(last) and not last.is_close_kin(gear)
 }
 
 fn Packer.stranger_near(self, point: Point) -> Size? {
@@ -157,20 +134,7 @@ fn Packer.leave_gap(edit self, target: Size) {
     if not @is_stranger(target) { return }
   }
 
-  last = @stages[@stages.size - 1]
-  @gaps.push(Gap {
-    from: last.tip,
-    to: target,
-    middle: middle_between(last.wheel(), beyond),
-    detour: @machine.meshes_between(last.tip, target, longest_join),
-  })
-}
-
-fn gap_between(a: Wheel, b: Wheel) -> F64 { a.distance_to(b.center()) - F64(b.tip_radius()) }
-
-fn middle_between(a: Wheel, b: Wheel) -> Point {
-  to_middle = F64(a.tip_radius()) + gap_between(a, b) / 2.0
-  a.center().mix(b.center(), to_middle / distance(a.center(), b.center()))
+  @gaps.push(Gap(@machine, @stages[@stages.size - 1].tip, target))
 }
 
 fn Packer.grow_chain(edit self) {

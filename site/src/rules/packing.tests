@@ -3,6 +3,8 @@ import random
 import ../helpers/machines { two_trains }
 import ./belt { Belt }
 import ./doodles { circle, curve, lines }
+import ./gap { meshes_between }
+import ./sheet { distance }
 
 fn drawn(trails: [List<Point>]) -> Packed {
   var packed = Packed { machine: Machine() }
@@ -417,7 +419,7 @@ test "a line meshes with two that are belted, by a count that suits the belt" {
   after = packed.machine
   expect after.belts == before.belts and with_first(after)[..14] == with_first(before)
   expect packed.meetings.has(:recounted) == not is_crossed and marks(packed).is_empty()
-  expect after.meshes_between(0, 12, 12) is some(meshes) and (meshes % 2 == 1) == is_crossed
+  expect meshes_between(after, 0, 12, 12) is some(meshes) and (meshes % 2 == 1) == is_crossed
 }
 
 test "wherever a line goes between two that are belted, it meshes with both" {
