@@ -1,6 +1,7 @@
 // What a drag from one gear to another does to the belts.
 import ./belt { Belt }
-import ./machine { Machine, has_wheel, have_same_teeth, is_in_one_train, is_obeyed }
+import ./machine { Machine }
+import ./terms { has_wheel, have_same_teeth, is_in_one_train, is_obeyed }
 import ./wheel { Wheel, are_meshed }
 
 pub type Outcome = came_open | came_crossed | switched | missed | meshed | full | would_jam

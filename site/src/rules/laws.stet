@@ -4,8 +4,9 @@ import ./belt { Belt }
 import ./gear { Gear }
 import ./invention { Invention }
 import ./linkage { Chain, are_joined, are_linked, is_chain, leads }
-import ./machine { Machine, meshes_twice_with_a_train, is_part_of, is_unmoved }
+import ./machine { Machine }
 import ./motion { Motion, have_same_leads }
+import ./terms { is_part_of, is_unmoved, meshes_twice_with_a_train }
 import ./wheel { Wheel, are_meshed }
 
 // The square of the distance between two axles.

@@ -1,13 +1,21 @@
 // A machine is a set of gears and belts that can all turn. This file keeps the page's rules: other
-// code only proposes them, and `plus` and `plus_belt` decide.
+// code only proposes them, and `plus` and `plus_belt` decide. terms.stet defines the words that
+// the claims use.
 import ./belt { Belt, most_belts }
-import ./gear { Gear, Spin, mistiming, play, teeth_fit, ticks_per_tooth }
+import ./gear { Gear, Spin, mistiming, teeth_fit, ticks_per_tooth }
 import ./linkage {
   Group, belted_trains_are_linked, clusters_stay_linked, groups_are_linked, keeps_wheels,
   merged_groups_are_linked,
 }
 import ./sheet { Point }
+import ./terms {
+  all_compatible, all_get_along, are_compatible, are_well_placed, clusters_are_within_trains,
+  get_along, has_wheel, have_same_teeth, is_fair, is_fair_to_belt, is_in_one_train, is_obeyed,
+  is_part_of, is_unmoved, meshes_twice_with_a_train, would_clash,
+}
 import ./wheel { Wheel, are_apart, are_meshed }
+
+part lemmas/machine
 
 pub type Refusal = overlap | odd_loop | clashing_teeth
 
@@ -27,133 +35,7 @@ pub type Machine { pub readonly gears: List<Gear>, pub readonly belts: List<Belt
   // The number that the next train and cluster will get is free.
   claim every gear in @gears { gear.train < @gears.size and gear.cluster < @gears.size }
 
-spec fn clusters_are_within_trains(gears: [Gear]) -> Bool {
-  every a in gears {
-    every b in gears { a.cluster != b.cluster or a.train == b.train }
-  }
-}
-
-spec fn all_get_along(gears: [Gear]) -> Bool {
-  every later in 0..gears.size {
-    every earlier in 0..later { get_along(gears[earlier], gears[later]) }
-  }
-}
-
-spec fn get_along(a: Gear, b: Gear) -> Bool {
-  are_compatible(a, b)
-    and (are_apart(a.wheel, b.wheel) or (a.train == b.train and a.cluster == b.cluster))
-}
-
-// Whether two gears can be in one machine just as they are.
-pub spec fn are_compatible(a: Gear, b: Gear) -> Bool {
-  are_apart(a.wheel, b.wheel)
-    or (are_meshed(a.wheel, b.wheel) and a.spin != b.spin and teeth_fit(a, b))
-}
-
-pub spec fn all_compatible(gears: [Gear]) -> Bool {
-  every later in 0..gears.size {
-    every earlier in 0..later { are_compatible(gears[earlier], gears[later]) }
-  }
-}
-
-pub spec fn has_wheel(gears: [Gear], wheel: Wheel) -> Bool {
-  any gear in gears { gear.wheel == wheel }
-}
-
-// Whether these belts could all be on these gears, if it didn't matter which way any gear turned.
-pub spec fn are_well_placed(belts: [Belt], gears: [Gear]) -> Bool {
-  belts.size <= most_belts
-    and (every belt in belts {
-      has_wheel(gears, belt.from) and has_wheel(gears, belt.to) and are_apart(belt.from, belt.to)
-    })
-    and every later in 0..belts.size {
-      every earlier in 0..later { not belts[earlier].joins(belts[later].from, belts[later].to) }
-    }
-}
-
-pub spec fn is_obeyed(belt: Belt, gears: [Gear]) -> Bool {
-  every a in gears {
-    every b in gears {
-      if a.wheel == belt.from and b.wheel == belt.to { (a.spin != b.spin) == belt.is_crossed }
-    }
-  }
-}
-
-pub spec fn is_in_one_train(belt: Belt, gears: [Gear]) -> Bool {
-  every a in gears {
-    every b in gears {
-      if a.wheel == belt.from and b.wheel == belt.to { a.train == b.train }
-    }
-  }
-}
-
-// Whether a gear is as it was, but perhaps for the numbers of its train and cluster.
-pub spec fn is_unmoved(before: Gear, after: Gear) -> Bool {
-  after.wheel == before.wheel and after.spin == before.spin and after.phase == before.phase
-}
-
-pub spec fn is_part_of(part: Machine, whole: Machine) -> Bool {
-  (every belt in part.belts { whole.belts.has(belt) }) and every gear in part.gears {
-    any former in whole.gears { is_unmoved(former, gear) }
-  }
-}
-
-// Whether a new wheel would mesh with both of these, and they're in one train already.
-pub spec fn meshes_twice_with_a_train(wheel: Wheel, a: Gear, b: Gear) -> Bool {
-  a.train == b.train and are_meshed(a.wheel, wheel) and are_meshed(b.wheel, wheel)
-}
-
-// Whether a gear's teeth would miss those of `second`, once they've been fitted to those of
-// `first`.
-pub spec fn would_clash(gear: Gear, first: Gear, second: Gear) -> Bool {
-  if teeth_fit(first, gear) { return not teeth_fit(second, gear) }
-  error = (mistiming(second, gear) - mistiming(first, gear)).floor_mod(ticks_per_tooth)
-  play < error < ticks_per_tooth - play
-}
-
-// Whether the reason for refusing a gear is true.
-pub spec fn is_fair(refusal: Refusal, gears: [Gear], gear: Gear) -> Bool {
-  match refusal {
-    :overlap => any other in gears {
-      not are_apart(other.wheel, gear.wheel) and not are_meshed(other.wheel, gear.wheel)
-    }
-    :odd_loop => any later in 0..gears.size {
-      any earlier in 0..later {
-        meshes_twice_with_a_train(gear.wheel, gears[earlier], gears[later])
-          and gears[earlier].spin != gears[later].spin
-      }
-    }
-    :clashing_teeth => any later in 0..gears.size {
-      any earlier in 0..later {
-        meshes_twice_with_a_train(gear.wheel, gears[earlier], gears[later])
-          and gears[earlier].cluster == gears[later].cluster
-          and would_clash(gear, gears[earlier], gears[later])
-      }
-    }
-  }
-}
-
 pub fn Machine.new() -> Machine { Machine { gears: [], belts: [] } }
-
-pub fn Machine.of(gears: [Gear]) -> Machine {
-  claim never panics
-  claim if succeeds { result.gears.size == gears.size and result.belts.is_empty() }
-  claim if all_compatible(gears) {
-    succeeds and every i, gear in gears { is_unmoved(gear, result.gears[i]) }
-  }
-
-  var machine = Machine()
-  for count, gear in gears {
-    invariant machine.gears.size == count and machine.belts.is_empty()
-    invariant if all_compatible(gears) {
-      every i in 0..count { is_unmoved(gears[i], machine.gears[i]) }
-    }
-
-    machine = machine.plus(gear)
-  }
-
-  machine
-}
 
 // Returns the machine with one more gear, or fails if that would overlap another or jam a loop.
 // Each train that the gear meshes with is brought into step with it.
@@ -218,82 +100,6 @@ pub fn Machine.plus(self, gear: Gear) -> Machine {
   Machine { gears, belts: copy @belts }
 }
 
-// The first of the oldest `count` gears that's in a train or a cluster, and meshes with the wheel.
-spec fn first_contact(gears: [Gear], count: Int, group: Group, number: Size, wheel: Wheel) -> Int? {
-  require 0 <= count <= gears.size
-  claim if result is some(i) {
-    0 <= i < count and group.number(gears[i]) == number and are_meshed(gears[i].wheel, wheel)
-  } else {
-    every i in 0..count {
-      group.number(gears[i]) != number or not are_meshed(gears[i].wheel, wheel)
-    }
-  }
-
-  if count == 0 { return none }
-  if first_contact(gears, count - 1, group, number, wheel) is some(i) { return i }
-  last = gears[count - 1]
-  if group.number(last) == number and are_meshed(last.wheel, wheel) { count - 1 } else { none }
-}
-
-// What has become of `gear` once `added` has been fitted to the oldest `count` gears.
-spec fn in_step(gear: Gear, gears: [Gear], count: Int, added: Gear) -> Gear {
-  require 0 <= count <= gears.size
-
-  in_train = first_contact(gears, count, :train, gear.train, added.wheel) else return gear
-  in_cluster = first_contact(gears, count, :cluster, gear.cluster, added.wheel)
-  fitted = if in_cluster is some(contact) { timed(gear, gears[contact], added) } else { gear }
-  coupled(fitted, gears[in_train], added.spin.opposite(), added.train)
-}
-
-// What becomes of `gear` when `contact` is brought into step with `added`. If a belt has made those
-// one train already, it's too late to reverse it.
-fn joined(gear: Gear, contact: Gear, added: Gear) -> Gear {
-  fitted = timed(gear, contact, added)
-  if contact.train == added.train { return fitted }
-  coupled(fitted, contact, added.spin.opposite(), added.train)
-}
-
-// What becomes of `gear` when the whole cluster of `contact` is turned until that fits `added`.
-fn timed(gear: Gear, contact: Gear, added: Gear) -> Gear {
-  if gear.cluster != contact.cluster { return gear }
-  error = if teeth_fit(contact, added) { 0 } else { mistiming(contact, added) }
-  shift = if gear.spin == contact.spin { -error } else { error }
-  Gear { ..gear, phase: (gear.phase + shift).floor_mod(ticks_per_tooth), cluster: added.cluster }
-}
-
-// What becomes of `gear` when the train of `contact` joins `train`, with `contact` turning by
-// `spin`.
-fn coupled(gear: Gear, contact: Gear, spin: Spin, train: Size) -> Gear {
-  if gear.train != contact.train { return gear }
-  Gear { ..gear, spin: if contact.spin == spin { gear.spin } else { gear.spin.opposite() }, train }
-}
-
-// Belts are no worse off if each train is kept together, and is reversed whole or not at all.
-proof fn belts_stay_on(machine: Machine, after: [Gear]) {
-  require keeps_wheels(machine.gears, after)
-  require every i in machine.gears.size..after.size { not has_wheel(machine.gears, after[i].wheel) }
-  require every i, a in machine.gears {
-    every j, b in machine.gears {
-      if a.train == b.train {
-        after[i].train == after[j].train and (after[i].spin == after[j].spin) == (a.spin == b.spin)
-      }
-    }
-  }
-
-  claim are_well_placed(machine.belts, after)
-  claim every belt in machine.belts { is_obeyed(belt, after) and is_in_one_train(belt, after) }
-}
-
-// Like `plus`, but it times the new gear to the oldest one that it meshes with.
-pub fn Machine.plus_wheel(self, wheel: Wheel) -> Machine {
-  claim never panics
-  claim if succeeds { result.gears.size == @gears.size + 1 }
-  claim if succeeds { result.gears[@gears.size].wheel == wheel }
-
-  neighbor = @gears.first_where(gear => are_meshed(gear.wheel, wheel))
-  @plus(neighbor.map(found => Gear.driven_by(found, wheel)) else Gear { wheel })
-}
-
 // Returns the machine with one more belt, or fails if that has no place or would jam a loop. If the
 // belt joins two trains, the one at its `to` end is reversed if need be.
 pub fn Machine.plus_belt(self, belt: Belt) -> Machine {
@@ -336,22 +142,57 @@ pub fn Machine.plus_belt(self, belt: Belt) -> Machine {
   Machine { gears, belts: copy @belts + [belt] }
 }
 
-// Whether these are the same gears, timed alike, whichever way they turn.
-pub spec fn have_same_teeth(a: [Gear], b: [Gear]) -> Bool {
-  a.size == b.size and every i, gear in b { a[i].wheel == gear.wheel and a[i].phase == gear.phase }
+// What becomes of `gear` when `contact` is brought into step with `added`. If a belt has made those
+// one train already, it's too late to reverse it.
+fn joined(gear: Gear, contact: Gear, added: Gear) -> Gear {
+  fitted = timed(gear, contact, added)
+  if contact.train == added.train { return fitted }
+  coupled(fitted, contact, added.spin.opposite(), added.train)
 }
 
-// Whether the reason for refusing a belt is true.
-pub spec fn is_fair_to_belt(refusal: BeltRefusal, machine: Machine, belt: Belt) -> Bool {
-  match refusal {
-    :loose => belt.from == belt.to
-      or not has_wheel(machine.gears, belt.from)
-      or not has_wheel(machine.gears, belt.to)
-    :meshed => are_meshed(belt.from, belt.to)
-    :doubled => any other in machine.belts { other.joins(belt.from, belt.to) }
-    :too_many => machine.belts.size == 40
-    :jam => is_in_one_train(belt, machine.gears) and not is_obeyed(belt, machine.gears)
+// What becomes of `gear` when the whole cluster of `contact` is turned until that fits `added`.
+fn timed(gear: Gear, contact: Gear, added: Gear) -> Gear {
+  if gear.cluster != contact.cluster { return gear }
+  error = if teeth_fit(contact, added) { 0 } else { mistiming(contact, added) }
+  shift = if gear.spin == contact.spin { -error } else { error }
+  Gear { ..gear, phase: (gear.phase + shift).floor_mod(ticks_per_tooth), cluster: added.cluster }
+}
+
+// What becomes of `gear` when the train of `contact` joins `train`, with `contact` turning by
+// `spin`.
+fn coupled(gear: Gear, contact: Gear, spin: Spin, train: Size) -> Gear {
+  if gear.train != contact.train { return gear }
+  Gear { ..gear, spin: if contact.spin == spin { gear.spin } else { gear.spin.opposite() }, train }
+}
+
+// Like `plus`, but it times the new gear to the oldest one that it meshes with.
+pub fn Machine.plus_wheel(self, wheel: Wheel) -> Machine {
+  claim never panics
+  claim if succeeds { result.gears.size == @gears.size + 1 }
+  claim if succeeds { result.gears[@gears.size].wheel == wheel }
+
+  neighbor = @gears.first_where(gear => are_meshed(gear.wheel, wheel))
+  @plus(neighbor.map(found => Gear.driven_by(found, wheel)) else Gear { wheel })
+}
+
+pub fn Machine.of(gears: [Gear]) -> Machine {
+  claim never panics
+  claim if succeeds { result.gears.size == gears.size and result.belts.is_empty() }
+  claim if all_compatible(gears) {
+    succeeds and every i, gear in gears { is_unmoved(gear, result.gears[i]) }
   }
+
+  var machine = Machine()
+  for count, gear in gears {
+    invariant machine.gears.size == count and machine.belts.is_empty()
+    invariant if all_compatible(gears) {
+      every i in 0..count { is_unmoved(gears[i], machine.gears[i]) }
+    }
+
+    machine = machine.plus(gear)
+  }
+
+  machine
 }
 
 // The machine of these gears and belts, if each could have been added in its turn.

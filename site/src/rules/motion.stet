@@ -1,6 +1,7 @@
 // How far each train has moved. A train has one position, so its gears can't get out of step.
 import ./gear { Gear, is_angle_of, ticks_per_tooth }
-import ./machine { Machine, has_wheel }
+import ./machine { Machine }
+import ./terms { has_wheel }
 import ./wheel { Wheel }
 
 // The motor's speed, in ticks a second.

@@ -3,9 +3,9 @@ import ../rules/belt { Belt }
 import ../rules/belting
 import ../rules/invention { Invention }
 import ../rules/laws
-import ../rules/machine { is_part_of }
 import ../rules/packing
 import ../rules/sheet { Point }
+import ../rules/terms { is_part_of }
 import ../rules/wheel { Wheel }
 import ./history
 import ./news { LineNews }
