@@ -1,13 +1,13 @@
 // The brief's rules in its own terms. Each is proved of every Machine, and none of this is built.
 // The laws measure for themselves, in plain numbers, so that a slip in wheel.stet can't bend them.
 import ./belt { Belt }
-import ./gear { Gear }
-import ./invention { Invention }
 import ./linkage { Chain, are_joined, are_linked, is_chain, leads }
 import ./machine { Machine }
 import ./motion { Motion, have_same_leads }
-import ./terms { is_part_of, is_unmoved, meshes_twice_with_a_train }
+import ./terms { meshes_twice_with_a_train }
 import ./wheel { Wheel, are_meshed }
+
+part lemmas/laws
 
 // The square of the distance between two axles.
 pub spec fn span_squared(a: Wheel, b: Wheel) -> Int {
@@ -169,189 +169,4 @@ pub proof fn every_loop_is_even(machine: Machine, path: [Int]) {
   claim reversals(machine, path, path.size - 1) % 2 == 0
 
   follow_chain(machine, path, path.size - 1)
-}
-
-// Along a chain, the train stays the same and each mesh or crossed belt reverses the spin.
-proof fn follow_chain(machine: Machine, path: [Int], step: Int) {
-  require is_chain(machine.gears, machine.belts, path), 0 <= step < path.size
-  claim machine.gears[path[step]].train == machine.gears[path[0]].train
-  claim (machine.gears[path[step]].spin == machine.gears[path[0]].spin)
-    == (reversals(machine, path, step) % 2 == 0)
-
-  if step > 0 {
-    follow_chain(machine, path, step - 1)
-    follow_step(machine, path[step - 1], path[step])
-  }
-}
-
-proof fn follow_step(machine: Machine, i: Int, j: Int) {
-  require 0 <= i < machine.gears.size, 0 <= j < machine.gears.size
-  require are_joined(machine.belts, machine.gears[i].wheel, machine.gears[j].wheel)
-
-  spec a = machine.gears[i]
-  spec b = machine.gears[j]
-  claim a.train == b.train
-  claim (a.spin != b.spin) == is_reversal(machine, a.wheel, b.wheel)
-}
-
-// Every gear that's left is at the angle that it had, even if its train has been cut in two.
-pub proof fn erasing_jolts_no_gear(
-  before: Machine,
-  after: Machine,
-  motion: Motion,
-  i: Size,
-  was: Size,
-) {
-  require is_part_of(after, before)
-  require i < after.gears.size,
-    was < before.gears.size,
-    after.gears[i].wheel == before.gears[was].wheel
-  claim if motion.carried(before, after) returns carried {
-    carried.turned(after.gears[i]) == motion.turned(before.gears[was])
-  }
-
-  // Gears that are still one train were one before, so they had travelled alike.
-  erasing_joins_no_trains(before, after, i)
-
-  // No two gears have the same wheel.
-  prove every gear in after.gears {
-    every former in before.gears {
-      if former.wheel == gear.wheel { is_unmoved(former, gear) }
-    }
-  }
-}
-
-// 1 if the motor turns this gear clockwise, -1 if counterclockwise, and 0 if it stands still.
-spec fn driving(invention: Invention, wheel: Wheel) -> Int {
-  gear = invention.machine.gears.first_where(each => each.wheel == wheel) else return 0
-  spec wired = invention.machine.gears[invention.driver]
-  if gear.train != wired.train { 0 } else if gear.spin == wired.spin { 1 } else { -1 }
-}
-
-// No still gear has started, if any gear of the cord's train is left.
-pub spec fn starts_nothing(before: Invention, after: Invention) -> Bool {
-  spec left = after.machine.gears
-  if (any gear in left { driving(before, gear.wheel) != 0 }) {
-    every gear in left {
-      driving(before, gear.wheel) != 0 or driving(after, gear.wheel) == 0
-    }
-  }
-}
-
-// Each gear is still or turns as it did, if any is left that turned the same way as the cord's.
-pub spec fn reverses_nothing(before: Invention, after: Invention) -> Bool {
-  spec left = after.machine.gears
-  if (any gear in left { driving(before, gear.wheel) == 1 }) {
-    every gear in left {
-      driving(after, gear.wheel) == 0 or driving(after, gear.wheel) == driving(before, gear.wheel)
-    }
-  }
-}
-
-pub proof fn erasing_starts_and_reverses_nothing(before: Invention, left: Machine) {
-  require is_part_of(left, before.machine)
-
-  spec after = before.rebuilt(left)
-  claim starts_nothing(before, after)
-  claim reverses_nothing(before, after)
-
-  if not left.gears.is_empty() {
-    spec wired = driving(before, left.gears[after.driver].wheel)
-    prove every gear in left.gears {
-      driving(before, gear.wheel) == 0 or wired == 1 or wired == driving(before, gear.wheel)
-    } by {
-      if driving(before, gear.wheel) != 0 { the_cord_goes_to_the_best_piece(before, left, gear) }
-    }
-
-    prove every gear in left.gears {
-      driving(after, gear.wheel) == 0
-        or driving(before, gear.wheel) == wired * driving(after, gear.wheel)
-    } by {
-      a_piece_turns_with_its_wired_gear(before, after, gear)
-    }
-  }
-}
-
-// Take any `rival` that's left of the cord's train. The gear that has the cord now was in that
-// train too, and turned the same way as the cord's if the rival did.
-pub proof fn the_cord_goes_to_the_best_piece(before: Invention, left: Machine, rival: Gear) {
-  require left.gears.has(rival), driving(before, rival.wheel) != 0
-
-  spec wired = left.gears[before.rebuilt(left).driver]
-  spec turned_alike = driving(before, wired.wheel) == driving(before, rival.wheel)
-  claim turned_alike or driving(before, wired.wheel) == 1
-
-  // If the cord had to move, it passed over no larger piece that would have done as well.
-  claim if turned_alike
-      and (every gear in left.gears { gear.wheel != before.driven_gear()?.wheel }) {
-    train_size(left, wired) >= train_size(left, rival)
-  }
-}
-
-spec fn train_size(machine: Machine, gear: Gear) -> Int {
-  machine.gears.count(other => other.train == gear.train)
-}
-
-proof fn a_piece_turns_with_its_wired_gear(before: Invention, after: Invention, gear: Gear) {
-  require is_part_of(after.machine, before.machine), after.machine.gears.has(gear)
-
-  spec wired = driving(before, after.machine.gears[after.driver].wheel)
-  claim driving(after, gear.wheel) == 0
-    or driving(before, gear.wheel) == wired * driving(after, gear.wheel)
-
-  erasing_joins_no_trains(before.machine, after.machine, after.driver)
-}
-
-proof fn erasing_joins_no_trains(before: Machine, after: Machine, i: Size) {
-  require is_part_of(after, before), i < after.gears.size
-  claim every gear in after.gears {
-    if gear.train == after.gears[i].train {
-      were_one_train(before, after.gears[i].wheel, gear.wheel)
-    }
-  }
-
-  prove every j in 0..after.gears.size {
-    every chain: Chain {
-      if leads(after.gears, after.belts, chain, i, j) {
-        were_one_train(before, after.gears[i].wheel, after.gears[j].wheel)
-      }
-    }
-  } by {
-    follow_old_chain(before, after, chain.path, chain.path.size - 1)
-  }
-
-  prove every j in 0..after.gears.size {
-    if after.gears[i].train == after.gears[j].train {
-      were_one_train(before, after.gears[i].wheel, after.gears[j].wheel)
-    }
-  } by {
-    // Gears of one train have such a chain.
-    a_train_is_the_gears_that_meshes_and_belts_join(after, i, j)
-  }
-}
-
-spec fn were_one_train(before: Machine, a: Wheel, b: Wheel) -> Bool {
-  every first in before.gears {
-    every second in before.gears {
-      if first.wheel == a and second.wheel == b { first.train == second.train }
-    }
-  }
-}
-
-proof fn follow_old_chain(before: Machine, after: Machine, path: [Int], step: Int) {
-  require is_part_of(after, before), is_chain(after.gears, after.belts, path), 0 <= step < path.size
-  claim were_one_train(before, after.gears[path[0]].wheel, after.gears[path[step]].wheel)
-
-  if step > 0 {
-    follow_old_chain(before, after, path, step - 1)
-    spec a = after.gears[path[step - 1]].wheel
-    spec b = after.gears[path[step]].wheel
-    prove are_joined(after.belts, a, b)
-    joined_wheels_are_one_train(before, a, b)
-  }
-}
-
-proof fn joined_wheels_are_one_train(machine: Machine, a: Wheel, b: Wheel) {
-  require are_joined(machine.belts, a, b)
-  claim were_one_train(machine, a, b)
 }

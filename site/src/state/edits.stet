@@ -1,8 +1,8 @@
 // The changes that the tools make to the invention, and Hide it again.
 import ../rules/belt { Belt }
 import ../rules/belting
+import ../rules/erasing_laws
 import ../rules/invention { Invention }
-import ../rules/laws
 import ../rules/packing
 import ../rules/sheet { Point }
 import ../rules/terms { is_part_of }
@@ -34,8 +34,8 @@ pub fn hide_cord() {
 
 pub fn erase(doomed: Set<Size>, doomed_belts: [Belt]) {
   claim before history.change(next) {
-    laws.starts_nothing(old workshop.invention, next)
-      and laws.reverses_nothing(old workshop.invention, next)
+    erasing_laws.starts_nothing(old workshop.invention, next)
+      and erasing_laws.reverses_nothing(old workshop.invention, next)
   }
 
   var left = copy workshop.machine
@@ -51,6 +51,6 @@ pub fn erase(doomed: Set<Size>, doomed_belts: [Belt]) {
     if doomed.has(index) { left = left.without(index) }
   }
 
-  proof laws.erasing_starts_and_reverses_nothing(workshop.invention, left)
+  proof erasing_laws.erasing_starts_and_reverses_nothing(workshop.invention, left)
   history.change(workshop.invention.rebuilt(left))
 }
