@@ -1,3 +1,4 @@
+// The page: the bar above the desk, the sheet on it, and the tools.
 import widgets/dialog
 import widgets/toasts
 import widgets/tooltips
