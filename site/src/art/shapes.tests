@@ -1,5 +1,4 @@
 import ../rules/gear { Gear, play, ticks_per_tooth }
-import ../rules/sheet { distance }
 import ../rules/wheel { mesh_distance }
 
 // The corners of a gear's teeth, where they are on the sheet.

@@ -1,7 +1,7 @@
 // Joins the end of a chain to a gear in its way. The last few gears are taken back, many other ways
 // to span the distance are ranked by how well they suit the line, and the machine is offered each.
 import ./chain { Stage }
-import ./machine { Machine, Refusal }
+import ./machine { Machine }
 import ./meeting { Meeting }
 import ./sheet { bearing, distance, polar }
 import ./stroke { Stroke }
